@@ -1,0 +1,108 @@
+import ./counts { max_recipients }
+
+fn compare(variant: Counts, control: Counts, tail: Tail) -> Interval {
+  Difference.between(Sample.of(variant), Sample.of(control), tail).interval()
+}
+
+fn out_of(clicks: Int, recipients: Int) -> Counts { Counts { clicks, recipients } }
+
+// These were worked out separately, by adding up binomial terms.
+test "intervals match reference values, rounded outward" {
+  expect compare(out_of(56, 70), out_of(48, 80), 0.025)
+    == Interval { low: 4.38, estimate: 20.00, high: 34.42 }
+  expect compare(out_of(60, 1000), out_of(30, 1000), 0.025)
+    == Interval { low: 1.12, estimate: 3.00, high: 4.92 }
+  expect compare(out_of(60, 1000), out_of(30, 1000), 0.0005)
+    == Interval { low: -0.11, estimate: 3.00, high: 6.23 }
+  expect compare(out_of(10, 10), out_of(0, 10), 0.025)
+    == Interval { low: 56.37, estimate: 100.00, high: 100.00 }
+  expect compare(out_of(0, 100), out_of(0, 2000), 0.025)
+    == Interval { low: -0.19, estimate: 0.00, high: 3.63 }
+}
+
+test "an interval that touches zero has no winner or loser" {
+  expect Interval { low: 0.00, estimate: 2.00, high: 4.00 }.verdict() == :unclear
+  expect Interval { low: 0.01, estimate: 2.00, high: 4.00 }.verdict() == :winner
+  expect Interval { low: -4.00, estimate: -2.00, high: 0.00 }.verdict() == :unclear
+  expect Interval { low: -4.00, estimate: -2.00, high: -0.01 }.verdict() == :loser
+}
+
+test "one lucky click in a small group isn't a win" {
+  expect compare(out_of(1, 20), out_of(15, 5000), 0.000625).verdict() == :unclear
+}
+
+type Recipients = Int where 1 <= it <= max_recipients
+
+test "no clicks leave room for every rate that could plausibly give none" (
+  variant: Recipients,
+  control: Recipients,
+) {
+  interval = compare(out_of(0, variant), out_of(0, control), 0.025)
+  expect interval.low < 0 and interval.estimate == 0 and interval.high > 0
+
+  // At each end, getting no clicks has a chance of 2.5% at most.
+  for (end, recipients) in [(interval.high, variant), (interval.low, control)] {
+    expect (F64(10_000 - end.units.abs()) / 10_000.0).powi(recipients) <= 0.025
+  }
+}
+
+test "swapping the groups mirrors the interval" (variant: Counts, control: Counts) {
+  forward = compare(variant, control, 0.001)
+  expect compare(control, variant, 0.001)
+    == Interval { low: -forward.high, estimate: -forward.estimate, high: -forward.low }
+}
+
+test "a smaller tail never narrows an interval" (variant: Counts, control: Counts) {
+  loose = compare(variant, control, 0.025)
+  strict = compare(variant, control, 0.0001)
+  expect strict.low <= loose.low and loose.high <= strict.high
+}
+
+test "the extreme counts all get an interval around their difference" {
+  var extremes = List<Counts>()
+  for size in [1, 3, 1_000_000, max_recipients] {
+    for clicks in [0, 1, size / 2, size - 1, size] { extremes.push(out_of(clicks, size)) }
+  }
+
+  tail = each(0.25, 1e-10)
+  for variant in extremes {
+    for control in extremes {
+      interval = compare(variant, control, tail)
+      difference = 10_000.0 * (variant.rate() - control.rate())
+      expect F64(interval.low.units) <= difference <= F64(interval.high.units)
+    }
+  }
+}
+
+test "a trillion recipients get the margin of the normal distribution" {
+  margin = Sample { rate: 0.5, size: 1e12 }.margin_below(0.025)
+  expect (margin / 0.5e-6).is_near(1.96, 0.01)
+}
+
+// Every count of clicks that has any real chance, with that chance.
+fn outcomes(recipients: Int, rate: F64) -> List<(Counts, F64)> {
+  var likely = List<(Counts, F64)>(), chance = (1.0 - rate).powi(recipients)
+  for clicks in 0..=recipients {
+    if chance > 1e-9 { likely.push((out_of(clicks, recipients), chance)) }
+    chance *= F64(recipients - clicks) / F64(clicks + 1) * rate / (1.0 - rate)
+  }
+
+  likely
+}
+
+test "a variant that's no better wins no more often than the tail allows" {
+  tail = each(0.025, 0.000625)
+  (variant_size, control_size, rate) =
+    each((500, 500, 0.04), (50, 2000, 0.01), (20, 5000, 0.003), (2000, 100, 0.03), (30, 30, 0.5))
+
+  var chance_of_winning = 0.0
+  for (variant, variant_chance) in outcomes(variant_size, rate) {
+    for (control, control_chance) in outcomes(control_size, rate) {
+      if compare(variant, control, tail).verdict() is :winner {
+        chance_of_winning += variant_chance * control_chance
+      }
+    }
+  }
+
+  expect chance_of_winning <= tail
+}
