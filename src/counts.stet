@@ -7,3 +7,12 @@ pub data Counts { clicks: Int, recipients: Int }
   where 1 <= recipients <= max_recipients and 0 <= clicks <= recipients
 
 pub fn Counts.rate(self) -> F64 { F64(@clicks) / F64(@recipients) }
+
+pub fn total(groups: [Counts]) -> Counts {
+  require not groups.is_empty()
+
+  Counts {
+    clicks: groups.sum(group => group.clicks),
+    recipients: groups.sum(group => group.recipients),
+  }
+}

@@ -1,0 +1,80 @@
+// Pools the repeated tests of one idea.
+import ./counts { Counts }
+import ./experiments { Test }
+import ./intervals { Difference, Sample, Tail }
+
+// One test's evidence on one idea. Its variants with that idea are merged into one group, so the
+// control that they share appears once, and trials are independent of each other.
+pub data Trial { test_name: Text, variants: Counts, control: Counts }
+
+pub data Pool { trials: List<Trial>, variants: Counts, control: Counts }
+
+pub spec fn tests_of(idea: Str, tests: [Test]) -> [Test] {
+  tests.filter(test => test.variants.any(variant => variant.idea == idea))
+}
+
+pub spec fn is_sum_of_controls(total: Counts, tests: [Test]) -> Bool {
+  total.recipients == tests.sum(test => test.control.counts.recipients)
+    and total.clicks == tests.sum(test => test.control.counts.clicks)
+}
+
+pub fn Pool.of(tests: [Test], idea: Str) -> Pool {
+  // Each test of the idea gives its control once, however many of its variants had that idea.
+  claim is_sum_of_controls(result.control, tests_of(idea, tests))
+  claim result.trials.map(trial => trial.control)
+    == tests_of(idea, tests).map(test => test.control.counts)
+
+  // The totals never show more control recipients than the team really had.
+  claim result.control.recipients <= tests.sum(test => test.control.counts.recipients)
+
+  tried = tests.filter(test => test.variants.any(variant => variant.idea == idea))
+  trials = tried.map(test => Trial.of(test, idea))
+  Pool {
+    variants: counts.total(trials.map(trial => trial.variants)),
+    control: counts.total(tried.map(test => test.control.counts)),
+    trials,
+  }
+}
+
+fn Trial.of(test: Test, idea: Str) -> Trial {
+  with_idea = test.variants.filter(variant => variant.idea == idea)
+  Trial {
+    test_name: test.name,
+    variants: counts.total(with_idea.map(variant => variant.group.counts)),
+    control: test.control.counts,
+  }
+}
+
+// Mantel and Haenszel's weight. It ignores clicks, so a test with none counts like any other.
+fn Trial.weight(self) -> F64 {
+  1.0 / (1.0 / F64(@variants.recipients) + 1.0 / F64(@control.recipients))
+}
+
+// A weighted average of the trials' own differences. Subtracting the totals' rates would instead
+// credit an idea for having been sent to more people in a good week (Simpson's paradox).
+pub fn Pool.difference(self, tail: Tail) -> Difference {
+  variants = weighted_sample(@trials.map(trial => (trial.variants, trial.weight())))
+  control = weighted_sample(@trials.map(trial => (trial.control, trial.weight())))
+  Difference.between(variants, control, tail)
+}
+
+// The groups' weighted rate, with the size of a single group that would be as precise (Korn and
+// Graubard). Its weights alone give a size even when nobody clicked. That's reduced if the heavily
+// weighted groups are also the noisy ones.
+fn weighted_sample(groups: [(Counts, F64)]) -> Sample {
+  if groups is [(only, _)] { return Sample.of(only) }
+
+  var total_weight = 0.0, weighted_rates = 0.0, spread = 0.0, variance = 0.0
+  for (group, weight) in groups {
+    share = weight * weight / F64(group.recipients)
+    total_weight += weight
+    weighted_rates += weight * group.rate()
+    spread += share
+    variance += share * group.rate() * (1.0 - group.rate())
+  }
+
+  rate = weighted_rates / total_weight
+  variance_if_alike = spread * rate * (1.0 - rate)
+  inflation = if variance > variance_if_alike > 0.0 { variance / variance_if_alike } else { 1.0 }
+  Sample { rate, size: total_weight * total_weight / spread / inflation }
+}

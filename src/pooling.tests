@@ -1,0 +1,84 @@
+import random
+import ./intervals { Interval }
+import ./samples { out_of, sample_test, send }
+
+fn pooled(tests: [Test]) -> Interval { Pool.of(tests, "Q").difference(0.025).interval() }
+
+fn single(variant: Counts, control: Counts) -> Interval {
+  Difference.between(Sample.of(variant), Sample.of(control), 0.025).interval()
+}
+
+test "a shared control is counted once, and other ideas aren't counted" {
+  tests = [
+    sample_test("May", out_of(10, 500), [
+      ("Q", out_of(20, 400)),
+      ("E", out_of(1, 9)),
+      ("Q", out_of(15, 300)),
+    ]),
+    sample_test("June", out_of(7, 70), [("E", out_of(2, 80))]),
+    sample_test("July", out_of(3, 200), [("Q", out_of(4, 100))]),
+  ]
+
+  pool = Pool.of(tests, "Q")
+  expect pool.control == out_of(13, 700)
+  expect pool.variants == out_of(39, 800)
+  expect pool.trials.map(trial => trial.test_name) == ["May", "July"]
+}
+
+test "splitting a variant in three adds no evidence" {
+  third = ("Q", out_of(12, 200))
+  split = sample_test("May", out_of(10, 500), [third, third, third])
+  expect pooled([split]) == single(out_of(36, 600), out_of(10, 500))
+}
+
+test "an idea that was tried once has its variant's interval" (variant: Counts, control: Counts) {
+  expect pooled([sample_test("May", control, [("Q", variant)])]) == single(variant, control)
+}
+
+test "evenly split tests pool like one large test" {
+  tests = [
+    sample_test("May", out_of(10, 400), [("Q", out_of(25, 400))]),
+    sample_test("June", out_of(20, 600), [("Q", out_of(35, 600))]),
+  ]
+
+  expect pooled(tests) == single(out_of(60, 1000), out_of(30, 1000))
+}
+
+test "an idea gets no credit for being sent widely in a good week" {
+  // The totals are 91 against 19 clicks in 1,000, yet each test is a tie.
+  tests = [
+    sample_test("Good week", out_of(10, 100), [("Q", out_of(90, 900))]),
+    sample_test("Bad week", out_of(9, 900), [("Q", out_of(1, 100))]),
+  ]
+
+  expect pooled(tests).estimate == 0
+  expect pooled(tests).verdict() == :unclear
+}
+
+test "tests with no clicks pool into an interval with real width" {
+  silent = sample_test("May", out_of(0, 200), [("Q", out_of(0, 200))])
+  expect pooled([silent, silent]) == Interval { low: -0.92, estimate: 0.00, high: 0.92 }
+}
+
+// Each design lists its tests' variant size, control size and click rate.
+test "the pooled interval holds the true difference as often as it promises" {
+  design: List<(Int, Int, F64)> = each(
+    [(300, 300, 0.02), (500, 500, 0.06), (150, 150, 0.04)],
+    [(30, 900, 0.005), (40, 900, 0.005), (20, 900, 0.01), (30, 900, 0.002)],
+    [(50, 1000, 0.3), (1000, 50, 0.005), (400, 400, 0.005)],
+  )
+
+  var rng = random.new(1), misses = 0
+  for _ in 0..1000 {
+    var tests = List<Test>()
+    for (variant_size, control_size, rate) in design {
+      control = send(edit rng, control_size, rate)
+      tests.push(sample_test("T", control, [("Q", send(edit rng, variant_size, rate + 0.01))]))
+    }
+
+    interval = pooled(tests)
+    if not (interval.low <= 1.00 <= interval.high) { misses += 1 }
+  }
+
+  expect misses <= 50
+}
