@@ -48,3 +48,19 @@ fn beta_fraction(x: F64, a: F64, b: F64) -> F64 {
 
   panic("the beta fraction converges in thousands of steps, even for a trillion recipients")
 }
+
+// The chance that a chi-squared variable is above x, by the finite series for whole degrees of
+// freedom. The terms are worked out in logarithms, since their parts overflow for many degrees.
+pub fn chi_squared_tail(x: F64, degrees: Int) -> F64 {
+  require degrees >= 1
+
+  if x <= 0.0 { return 1.0 }
+  half = x / 2.0
+  var chance = if degrees % 2 == 1 { half.sqrt().erfc() } else { 0.0 }
+  for doubled_power in (degrees % 2)..degrees by 2 {
+    power = F64(doubled_power) / 2.0
+    chance += (power * half.ln() - half - (power + 1.0).ln_gamma()).exp()
+  }
+
+  chance
+}

@@ -32,3 +32,10 @@ test "the beta distribution takes fractions" {
   // Beta(1/2, 1/2) is the arcsine distribution.
   expect beta_cdf(0.25, 0.5, 0.5).is_near(1.0 / 3.0, 1e-9)
 }
+
+test "the chi-squared tail matches the published 5% points" {
+  (degrees, point) = each((1, 3.841), (2, 5.991), (5, 11.070), (10, 18.307), (1000, 1074.679))
+  expect chi_squared_tail(point, degrees).is_near(0.05, 0.0001)
+  expect chi_squared_tail(0.0, degrees) == 1.0
+  expect chi_squared_tail(1e12, degrees) == 0.0
+}
