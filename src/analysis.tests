@@ -1,0 +1,84 @@
+import random
+import ./samples { out_of, sample_test, send }
+
+test "a borderline win alone is a winner, but not among four dozen tests" {
+  promising = sample_test("May", out_of(30, 1000), [("Question", out_of(60, 1000))])
+  dull = sample_test("Later", out_of(30, 1000), [("Emoji", out_of(30, 1000))])
+  expect analyze([promising], 95).ideas[0].comparisons[0].interval.verdict() == :winner
+
+  // That's 48 variants and 2 ideas, so each end of an interval gets a hundredth of the 5%.
+  crowded = analyze([promising] + List.filled(47, dull), 95)
+  expect crowded.interval_count == 50
+  expect crowded.ideas[0].comparisons[0].interval
+    == Interval { low: -0.11, estimate: 3.00, high: 6.23 }
+  expect crowded.ideas[0].interval == crowded.ideas[0].comparisons[0].interval
+}
+
+type Tag = question | emoji | number
+data Small { clicks: u8, others: u8 }
+data Plan { control: Small, first: (Tag, Small), more: List<(Tag, Small)> }
+
+fn Small.counts(self) -> Counts { out_of(@clicks, Int(@clicks) + @others + 1) }
+
+test "every variant appears once under its idea, and totals count each group once" (
+  first: Plan,
+  more: List<Plan>,
+) {
+  var tests = List<Test>(), everyone = 0
+  var subjects = Map<Text, List<Text>>(), sent = Map<Text, Int>(), controls = Map<Text, Int>()
+  for at, plan in [first] + more {
+    variants = ([plan.first] + plan.more).map(((tag, small)) => (tag.name, small.counts()))
+    test = sample_test("Test {at}", plan.control.counts(), variants)
+    everyone += test.control.counts.recipients
+
+    var seen = Set<Text>()
+    for variant in test.variants {
+      everyone += variant.group.counts.recipients
+      subjects.get_or_insert(variant.idea, []).push(variant.group.subject)
+      sent.get_or_insert(variant.idea, 0) += variant.group.counts.recipients
+      if seen.add(variant.idea) {
+        controls.get_or_insert(variant.idea, 0) += test.control.counts.recipients
+      }
+    }
+
+    tests.push(test)
+  }
+
+  analysis = analyze(tests, 95)
+  expect analysis.recipients == everyone
+  expect analysis.ideas.map(idea => idea.name) == subjects.keys()
+  for idea in analysis.ideas {
+    expect subjects.get(idea.name) == idea.comparisons.map(row => row.variant.subject)
+    expect sent.get(idea.name) == idea.pool.variants.recipients
+    expect controls.get(idea.name) == idea.pool.control.recipients
+    for row in idea.comparisons {
+      if row.interval.verdict() is :winner {
+        expect row.variant.counts.rate() > row.control.counts.rate()
+      }
+    }
+  }
+}
+
+test "when nothing works, at most one chart in twenty crowns anything" {
+  set_time_limit(120s)
+  var rng = random.new(3), charts_with_a_crown = 0
+  for _ in 0..200 {
+    var tests = List<Test>()
+    for at in 0..18 {
+      rate = 0.01 + 0.05 * rng.float()
+      control = send(edit rng, rng.between(200, 900), rate)
+      first = (Tag.all[at % 3].name, send(edit rng, rng.between(30, 600), rate))
+      second = (Tag.all[at / 6].name, send(edit rng, rng.between(30, 600), rate))
+      tests.push(sample_test("Test {at}", control, [first, second]))
+    }
+
+    has_crown = analyze(tests, 95).ideas.any(idea => {
+      idea.interval.verdict() is :winner
+        or idea.comparisons.any(row => row.interval.verdict() is :winner)
+    })
+
+    if has_crown { charts_with_a_crown += 1 }
+  }
+
+  expect charts_with_a_crown <= 10
+}
