@@ -1,0 +1,203 @@
+// Lays the analysis out as an SVG table, with a section for each idea.
+import markup
+import ./analysis { Analysis, Comparison, Idea }
+import ./counts { Counts }
+import ./intervals { Interval, Verdict }
+import ./svg { Font, ink, muted }
+import ./wording
+
+const margin = 32.0
+const gap = 22.0
+const row_height = 38.0
+const heading_height = 30.0
+const min_subject_width = 260.0
+const max_subject_width = 480.0
+
+const band_color = "#eef1f4"
+const rule_color = "#dfe3e8"
+
+table color_of(verdict: Verdict) -> Str {
+  :winner  => "#0b7a5e"
+  :loser   => "#b8431a"
+  :unclear => muted
+}
+
+// Numbers are aligned on their right edges, and words on their left.
+data Columns {
+  subject_width: F64,
+  variant_right: F64,
+  control_right: F64,
+  difference_right: F64,
+  verdict_left: F64,
+  page_width: F64,
+}
+
+fn Columns.fitting(ideas: [Idea]) -> Columns {
+  var subject_width = min_subject_width, counts_width = 70.0
+  for idea in ideas {
+    for row in idea.comparisons {
+      subject_width = max(subject_width, Font.body.width(row.variant.subject))
+      subject_width = max(subject_width, Font.small.width(origin_of(row)))
+    }
+
+    // No row's counts are longer than their totals.
+    for total in [idea.pool.variants, idea.pool.control] {
+      counts_width = max(counts_width, Font.strong.width(wording.fraction(total)))
+    }
+  }
+
+  subject_width = min(subject_width, max_subject_width).ceil()
+  variant_right = margin + subject_width + gap + counts_width.ceil()
+  control_right = variant_right + gap + counts_width.ceil()
+  difference_right = control_right + gap + 90.0
+  verdict_left = difference_right + gap
+  Columns {
+    subject_width,
+    variant_right,
+    control_right,
+    difference_right,
+    verdict_left,
+    page_width: verdict_left + 70.0 + margin,
+  }
+}
+
+// The page is drawn from the top down, and `y` is where its next part goes.
+type Page { columns: Columns, y: F64, parts: List<Html> = [] }
+
+pub fn draw(analysis: Analysis, title: Str) -> Text {
+  var page = Page { columns: Columns.fitting(analysis.ideas), y: margin }
+  page.add_title(title)
+  page.add_column_headings()
+  for idea in analysis.ideas { page.add_idea(idea) }
+
+  width = svg.px(page.columns.page_width)
+  height = svg.px(page.y + margin)
+  document: Html = """
+    <svg xmlns="http://www.w3.org/2000/svg" width="{width}" height="{height}" viewBox="0 0 {width} {height}" font-family="Helvetica, Arial, 'Liberation Sans', sans-serif">
+    <title>{title}</title>
+    <rect width="100%" height="100%" fill="#ffffff"/>
+    {page.parts}</svg>
+
+    """
+
+  document.xml()
+}
+
+fn Page.text_width(self) -> F64 { @columns.page_width - 2.0 * margin }
+
+fn Page.add(edit self, parts: [Html], height: F64) {
+  @parts.push("{parts}\n")
+  @y += height
+}
+
+// The same, in a group that a stylesheet or a script can find by its class.
+fn Page.add_group(edit self, class: Str, parts: [Html], height: F64) {
+  group: Html = "<g class=\"{class}\">{parts}</g>"
+  @add([group], height)
+}
+
+fn Page.add_title(edit self, title: Str) {
+  @add([svg.fitted_text(margin, @y + 20.0, title, :title, ink, @text_width())], 34.0)
+}
+
+// A cell has a main line, and a smaller one below it.
+fn Page.upper_baseline(self) -> F64 { @y + 16.0 }
+fn Page.lower_baseline(self) -> F64 { @y + 31.0 }
+fn Page.middle_baseline(self) -> F64 { @y + 23.5 }
+
+fn Page.label_cell(self, label: Str, font: Font, detail: Str) -> Html {
+  room = @columns.subject_width
+  upper = svg.fitted_text(margin, @upper_baseline(), label, font, ink, room)
+  lower = svg.fitted_text(margin, @lower_baseline(), detail, :small, muted, room)
+  "{upper}{lower}"
+}
+
+fn Page.number_cell(self, right: F64, number: Str, font: Font, detail: Str) -> Html {
+  upper = svg.text(right, @upper_baseline(), number, font, ink, :end)
+  lower = svg.text(right, @lower_baseline(), detail, :small, muted, :end)
+  "{upper}{lower}"
+}
+
+fn Page.counts_cell(self, right: F64, counts: Counts) -> Html {
+  @number_cell(right, wording.percent(counts), :body, wording.fraction(counts))
+}
+
+// Totals have no rates, since the pooled difference isn't the difference of those.
+fn Page.total_cell(self, right: F64, total: Counts) -> Html {
+  svg.text(right, @middle_baseline(), wording.fraction(total), :strong, ink, :end)
+}
+
+fn Page.difference_cell(self, interval: Interval, font: Font) -> Html {
+  estimate = wording.signed(interval.estimate)
+  @number_cell(@columns.difference_right, estimate, font, wording.range(interval))
+}
+
+fn Page.verdict_cell(self, word: Str, verdict: Verdict) -> Html {
+  font: Font = if verdict is :unclear { :body } else { :strong }
+  svg.text(@columns.verdict_left, @middle_baseline(), word, font, color_of(verdict))
+}
+
+// A line across the table, at the top of the next part.
+fn Page.rule(self, color: Str) -> Html {
+  svg.line((margin, @y), (@columns.page_width - margin, @y), color)
+}
+
+fn Page.add_column_headings(edit self) {
+  @y += 12.0
+  cells = [
+    @label_cell("Subject line", :strong, "test, and the control it ran against"),
+    @number_cell(@columns.variant_right, "Variant", :strong, "clicks / sent"),
+    @number_cell(@columns.control_right, "Control", :strong, "clicks / sent"),
+    @number_cell(@columns.difference_right, "Advantage", :strong, "adjusted interval"),
+    svg.text(@columns.verdict_left, @upper_baseline(), "Verdict", :strong),
+  ]
+
+  @add(cells, row_height + 2.0)
+}
+
+fn Page.add_idea(edit self, idea: Idea) {
+  heading = [
+    svg.rect(margin - 8.0, @y, @text_width() + 16.0, heading_height, band_color),
+    svg.fitted_text(margin, @y + 20.0, idea.name, :heading, ink, @columns.control_right - margin),
+  ]
+
+  @add_group("idea", heading, heading_height)
+  for row in idea.comparisons { @add_comparison(row) }
+  @add_pool(idea)
+  @y += 14.0
+}
+
+fn origin_of(row: Comparison) -> Text { "{row.test_name}, against “{row.control.subject}”" }
+
+fn Page.add_comparison(edit self, row: Comparison) {
+  verdict = row.interval.verdict()
+  var cells: List<Html> = [
+    @label_cell(row.variant.subject, :body, origin_of(row)),
+    @counts_cell(@columns.variant_right, row.variant.counts),
+    @counts_cell(@columns.control_right, row.control.counts),
+    @difference_cell(row.interval, :body),
+    @verdict_cell(wording.variant_verdict(verdict), verdict),
+  ]
+
+  if row.is_control_shared {
+    cells.push(svg.text(@columns.control_right + 3.0, @upper_baseline(), "†", :small, muted))
+  }
+
+  @add_group("variant", cells, row_height)
+}
+
+fn Page.add_pool(edit self, idea: Idea) {
+  verdict = idea.interval.verdict()
+  variants = idea.comparisons.size.with_noun("variant", "variants")
+  tests = idea.pool.trials.size.with_noun("test", "tests")
+  cells = [
+    @rule(rule_color),
+    @label_cell("Pooled", :strong, "{variants} in {tests}"),
+    @total_cell(@columns.variant_right, idea.pool.variants),
+    @total_cell(@columns.control_right, idea.pool.control),
+    @difference_cell(idea.interval, :strong),
+    @verdict_cell(wording.idea_verdict(verdict), verdict),
+  ]
+
+  @add_group("pooled", cells, row_height)
+}

@@ -1,0 +1,63 @@
+// These tests run the real main on a simulated machine.
+import server/scenarios { CommandResult, read_file, run_command, write_file }
+
+const header = "test,idea,subject,recipients,clicks\n"
+const one_test = header + "May,control,News,1000,30\nMay,Question,Ready?,1000,60\n"
+
+fn with_tool(scene: fn()) {
+  scenarios.run(main, autostart: false, files: [("in.csv", one_test)], scene)
+}
+
+fn refused(exit_code: u8, message: Str) -> CommandResult {
+  CommandResult { exit_code, stderr: "subject-lines: {message}\n" }
+}
+
+test "the chart is the same from a file or a pipe, printed or saved" with scenarios {
+  with_tool(() => {
+    printed = run_command("in.csv")
+    expect printed.exit_code == 0 and printed.stderr == ""
+    expect printed.stdout.starts_with("<svg ") and printed.stdout.ends_with("</svg>\n")
+    expect run_command("-", input: one_test) == printed
+    expect run_command("in.csv -o chart.svg") == CommandResult {}
+    expect read_file("chart.svg") == printed.stdout
+  })
+}
+
+test "the options reach the chart" with scenarios {
+  with_tool(() => {
+    expect run_command("in.csv").stdout.contains(">Winner<")
+    expect not run_command("in.csv --confidence 99.9").stdout.contains(">Winner<")
+    expect run_command("in.csv --title Spring").stdout.contains(">Spring</text>")
+  })
+}
+
+test "a confidence that's a fraction or a certainty is refused" with scenarios {
+  with_tool(() => {
+    for confidence in ["0.95", "100"] {
+      result = run_command("in.csv --confidence {confidence}")
+      expect result.exit_code == 2 and result.stdout == ""
+      expect result.stderr.contains("must be at least 50 and below 100")
+    }
+  })
+}
+
+test "bad input is explained, and leaves the old chart alone" with scenarios {
+  with_tool(() => {
+    write_file("chart.svg", "old")
+    expect run_command("- -o chart.svg", input: one_test + "May,Emoji,Hi,0,0")
+      == refused(1, "line 4: a group needs at least one recipient")
+    write_file("latin.csv", [u8(0xe9)])
+    expect run_command("latin.csv -o chart.svg")
+      == refused(1, `the file isn't UTF-8; export it as "CSV UTF-8"`)
+    expect run_command("gone.csv -o chart.svg") == refused(2, "gone.csv: no such file or folder")
+    expect read_file("chart.svg") == "old"
+  })
+}
+
+test "the chart never overwrites its input" with scenarios {
+  with_tool(() => {
+    expect run_command("in.csv -o ./in.csv")
+      == refused(1, "the chart would overwrite the file that it's made from")
+    expect read_file("in.csv") == one_test
+  })
+}
