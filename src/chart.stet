@@ -1,8 +1,10 @@
-// Lays the analysis out as an SVG table, with a section for each idea.
+// Lays the analysis out as an SVG table, with a section for each idea and a column for the plot.
 import markup
 import ./analysis { Analysis, Comparison, Idea }
+import ./axis { Axis }
 import ./counts { Counts }
 import ./intervals { Interval, Verdict }
+import ./plot { Plot }
 import ./svg { Font, ink, muted }
 import ./wording
 
@@ -12,6 +14,7 @@ const row_height = 38.0
 const heading_height = 30.0
 const min_subject_width = 260.0
 const max_subject_width = 480.0
+const plot_width = 440.0
 
 const band_color = "#eef1f4"
 const rule_color = "#dfe3e8"
@@ -27,6 +30,7 @@ data Columns {
   subject_width: F64,
   variant_right: F64,
   control_right: F64,
+  plot: Plot,
   difference_right: F64,
   verdict_left: F64,
   page_width: F64,
@@ -49,12 +53,21 @@ fn Columns.fitting(ideas: [Idea]) -> Columns {
   subject_width = min(subject_width, max_subject_width).ceil()
   variant_right = margin + subject_width + gap + counts_width.ceil()
   control_right = variant_right + gap + counts_width.ceil()
-  difference_right = control_right + gap + 90.0
+  all_intervals =
+    ideas.flat_map(idea => idea.comparisons.map(row => row.interval) + [idea.interval])
+  plot = Plot {
+    axis: Axis.fitting(all_intervals),
+    left: control_right + 2.0 * gap,
+    width: plot_width,
+  }
+
+  difference_right = plot.left + plot.width + gap + 100.0
   verdict_left = difference_right + gap
   Columns {
     subject_width,
     variant_right,
     control_right,
+    plot,
     difference_right,
     verdict_left,
     page_width: verdict_left + 70.0 + margin,
@@ -103,7 +116,8 @@ fn Page.add_title(edit self, title: Str) {
 // A cell has a main line, and a smaller one below it.
 fn Page.upper_baseline(self) -> F64 { @y + 16.0 }
 fn Page.lower_baseline(self) -> F64 { @y + 31.0 }
-fn Page.middle_baseline(self) -> F64 { @y + 23.5 }
+fn Page.middle(self) -> F64 { @y + row_height / 2.0 }
+fn Page.middle_baseline(self) -> F64 { @middle() + 4.5 }
 
 fn Page.label_cell(self, label: Str, font: Font, detail: Str) -> Html {
   room = @columns.subject_width
@@ -144,10 +158,22 @@ fn Page.rule(self, color: Str) -> Html {
 
 fn Page.add_column_headings(edit self) {
   @y += 12.0
+  left = @columns.plot.left
+  right = left + plot_width
   cells = [
     @label_cell("Subject line", :strong, "test, and the control it ran against"),
     @number_cell(@columns.variant_right, "Variant", :strong, "clicks / sent"),
     @number_cell(@columns.control_right, "Control", :strong, "clicks / sent"),
+    svg.text(
+      (left + right) / 2.0,
+      @upper_baseline(),
+      "Click rate advantage, in percentage points",
+      :strong,
+      ink,
+      :middle,
+    ),
+    svg.text(left, @lower_baseline(), "← control did better", :small, muted),
+    svg.text(right, @lower_baseline(), "variant did better →", :small, muted, :end),
     @number_cell(@columns.difference_right, "Advantage", :strong, "adjusted interval"),
     svg.text(@columns.verdict_left, @upper_baseline(), "Verdict", :strong),
   ]
@@ -159,9 +185,11 @@ fn Page.add_idea(edit self, idea: Idea) {
   heading = [
     svg.rect(margin - 8.0, @y, @text_width() + 16.0, heading_height, band_color),
     svg.fitted_text(margin, @y + 20.0, idea.name, :heading, ink, @columns.control_right - margin),
+    @columns.plot.tick_labels(@y + 20.0),
   ]
 
   @add_group("idea", heading, heading_height)
+  @add(@columns.plot.grid(@y, @y + row_height * F64(idea.comparisons.size + 1)), 0.0)
   for row in idea.comparisons { @add_comparison(row) }
   @add_pool(idea)
   @y += 14.0
@@ -175,6 +203,7 @@ fn Page.add_comparison(edit self, row: Comparison) {
     @label_cell(row.variant.subject, :body, origin_of(row)),
     @counts_cell(@columns.variant_right, row.variant.counts),
     @counts_cell(@columns.control_right, row.control.counts),
+    @columns.plot.dot_and_bar(row.interval, @middle(), color_of(verdict)),
     @difference_cell(row.interval, :body),
     @verdict_cell(wording.variant_verdict(verdict), verdict),
   ]
@@ -195,6 +224,7 @@ fn Page.add_pool(edit self, idea: Idea) {
     @label_cell("Pooled", :strong, "{variants} in {tests}"),
     @total_cell(@columns.variant_right, idea.pool.variants),
     @total_cell(@columns.control_right, idea.pool.control),
+    @columns.plot.diamond(idea.interval, @middle(), color_of(verdict)),
     @difference_cell(idea.interval, :strong),
     @verdict_cell(wording.idea_verdict(verdict), verdict),
   ]

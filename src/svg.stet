@@ -50,6 +50,13 @@ pub fn rect(x: F64, y: F64, width: F64, height: F64, color: Str) -> Html {
     """
 }
 
+pub fn polygon(corners: [(F64, F64)], color: Str) -> Html {
+  points = corners.map(((x, y)) => "{px(x)},{px(y)}").join(" ")
+  """
+    <polygon points="{points}" fill="{color}"/>
+    """
+}
+
 // An SVG can't measure its own text, so this estimates Helvetica's widths, a little generously.
 pub fn Font.width(self, content: Str) -> F64 {
   var ems = 0.0

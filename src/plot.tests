@@ -1,0 +1,38 @@
+// One point is ten pixels, and zero is at 150.
+const plot = Plot { axis: Axis { low: -5, high: 10, step: 5 }, left: 100.0, width: 150.0 }
+
+fn bar(low: Points, estimate: Points, high: Points) -> Text {
+  plot.dot_and_bar(Interval { low, estimate, high }, 20.0, "red").xml()
+}
+
+fn diamond(low: Points, estimate: Points, high: Points) -> Text {
+  plot.diamond(Interval { low, estimate, high }, 20.0, "red").xml()
+}
+
+test "a dot is at the estimate, and its bar spans the interval" {
+  drawn = bar(-1, 2, 6.5)
+  expect drawn.contains(`x1="140" y1="20" x2="215" y2="20"`) and drawn.contains(`cx="170" cy="20"`)
+  expect not drawn.contains("arrow")
+}
+
+test "a bar that leaves the scale ends in arrows, and its dot is never drawn in the wrong place" {
+  drawn = bar(-8, 30, 60)
+  expect drawn.contains(`x1="100" y1="20" x2="250" y2="20"`)
+  expect drawn.count("arrow") == 2 and not drawn.contains("circle")
+  expect not bar(-5, 0, 10).contains("arrow")
+}
+
+test "a diamond's tips are the interval's ends" {
+  expect diamond(-1, 2, 6).contains(`points="140,20 170,12 210,20 210,20 170,28 140,20"`)
+}
+
+test "a diamond that leaves the scale is cut, and not squeezed" {
+  drawn = diamond(-1, 2, 18)
+  expect drawn.contains(`points="140,20 170,12 250,16 250,24 170,28 140,20"`)
+  expect drawn.count("arrow") == 1
+}
+
+test "ticks are labeled without needless zeros" {
+  labels = plot.tick_labels(0.0).xml()
+  expect [">−5<", ">0<", ">+5<", ">+10<"].all(label => labels.contains(label))
+}
