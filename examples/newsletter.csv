@@ -15,8 +15,8 @@ Mar 3,Use their name,"{name}, meet your soil",1100,40
 Mar 17,control,Spring bulbs in bloom,1400,52
 Mar 17,Add an emoji,Spring bulbs in bloom 🌷,1400,88
 Mar 17,Ask a question,What's blooming this week?,1400,70
-Lapsed readers,control,We saved you a seat,300,0
-Lapsed readers,Ask a question,Still gardening?,300,0
+Lapsed readers,control,We saved you a seat,150,0
+Lapsed readers,Ask a question,Still gardening?,150,0
 Apr 7,control,Slugs & snails: a field guide,2000,74
 Apr 7,Ask a question,What's eating your lettuce?,2000,139
 Apr 7,Create urgency,Act now before the slugs do,2000,46

@@ -1,5 +1,6 @@
 // Lays the analysis out as an SVG table, with a section for each idea and a column for the plot.
 import markup
+import unicode/wrapping
 import ./analysis { Analysis, Comparison, Idea }
 import ./axis { Axis }
 import ./counts { Counts }
@@ -18,6 +19,8 @@ const plot_width = 440.0
 
 const band_color = "#eef1f4"
 const rule_color = "#dfe3e8"
+const warning_color = "#7a4f01"
+const warning_band_color = "#fff4d6"
 
 table color_of(verdict: Verdict) -> Str {
   :winner  => "#0b7a5e"
@@ -80,8 +83,10 @@ type Page { columns: Columns, y: F64, parts: List<Html> = [] }
 pub fn draw(analysis: Analysis, title: Str) -> Text {
   var page = Page { columns: Columns.fitting(analysis.ideas), y: margin }
   page.add_title(title)
+  page.add_paragraph("summary", wording.summary(analysis), :lead, ink)
   page.add_column_headings()
   for idea in analysis.ideas { page.add_idea(idea) }
+  for note in wording.footnotes(analysis) { page.add_paragraph("footnote", note, :small, muted) }
 
   width = svg.px(page.columns.page_width)
   height = svg.px(page.y + margin)
@@ -111,6 +116,34 @@ fn Page.add_group(edit self, class: Str, parts: [Html], height: F64) {
 
 fn Page.add_title(edit self, title: Str) {
   @add([svg.fitted_text(margin, @y + 20.0, title, :title, ink, @text_width())], 34.0)
+}
+
+fn Page.add_paragraph(
+  edit self,
+  class: Str,
+  words: Str,
+  font: Font,
+  color: Str,
+  background: Str? = none,
+) {
+  lines = wrapping.at_spaces(words, @text_width(), piece => font.width(piece))
+  line_height = font.size + 5.0
+  padding = if background is none { 0.0 } else { 6.0 }
+  height = line_height * F64(lines.size) + 2.0 * padding
+
+  var parts = List<Html>()
+  if background is some(fill) { parts.push(@band(height, fill)) }
+  for at, line in lines {
+    baseline = @y + padding + line_height * F64(at) + font.size
+    parts.push(svg.fitted_text(margin, baseline, line, font, color, @text_width()))
+  }
+
+  @add_group(class, parts, height)
+}
+
+// A colored strip behind the next part.
+fn Page.band(self, height: F64, color: Str) -> Html {
+  svg.rect(margin - 8.0, @y, @text_width() + 16.0, height, color)
 }
 
 // A cell has a main line, and a smaller one below it.
@@ -146,9 +179,13 @@ fn Page.difference_cell(self, interval: Interval, font: Font) -> Html {
   @number_cell(@columns.difference_right, estimate, font, wording.range(interval))
 }
 
-fn Page.verdict_cell(self, word: Str, verdict: Verdict) -> Html {
+fn Page.verdict_cell(self, word: Str, verdict: Verdict, caveat: Str? = none) -> Html {
+  left = @columns.verdict_left
   font: Font = if verdict is :unclear { :body } else { :strong }
-  svg.text(@columns.verdict_left, @middle_baseline(), word, font, color_of(verdict))
+  detail = caveat else return svg.text(left, @middle_baseline(), word, font, color_of(verdict))
+  upper = svg.text(left, @upper_baseline(), word, font, color_of(verdict))
+  lower = svg.text(left, @lower_baseline(), detail, :small, warning_color)
+  "{upper}{lower}"
 }
 
 // A line across the table, at the top of the next part.
@@ -157,7 +194,7 @@ fn Page.rule(self, color: Str) -> Html {
 }
 
 fn Page.add_column_headings(edit self) {
-  @y += 12.0
+  @y += 16.0
   left = @columns.plot.left
   right = left + plot_width
   cells = [
@@ -183,7 +220,7 @@ fn Page.add_column_headings(edit self) {
 
 fn Page.add_idea(edit self, idea: Idea) {
   heading = [
-    svg.rect(margin - 8.0, @y, @text_width() + 16.0, heading_height, band_color),
+    @band(heading_height, band_color),
     svg.fitted_text(margin, @y + 20.0, idea.name, :heading, ink, @columns.control_right - margin),
     @columns.plot.tick_labels(@y + 20.0),
   ]
@@ -192,6 +229,11 @@ fn Page.add_idea(edit self, idea: Idea) {
   @add(@columns.plot.grid(@y, @y + row_height * F64(idea.comparisons.size + 1)), 0.0)
   for row in idea.comparisons { @add_comparison(row) }
   @add_pool(idea)
+  if idea.disagreement is some(found) {
+    note = wording.disagreement_note(found)
+    @add_paragraph("disagreement", note, :body, warning_color, warning_band_color)
+  }
+
   @y += 14.0
 }
 
@@ -219,6 +261,7 @@ fn Page.add_pool(edit self, idea: Idea) {
   verdict = idea.interval.verdict()
   variants = idea.comparisons.size.with_noun("variant", "variants")
   tests = idea.pool.trials.size.with_noun("test", "tests")
+  caveat: Str? = if idea.disagreement is none { none } else { "on average" }
   cells = [
     @rule(rule_color),
     @label_cell("Pooled", :strong, "{variants} in {tests}"),
@@ -226,7 +269,7 @@ fn Page.add_pool(edit self, idea: Idea) {
     @total_cell(@columns.control_right, idea.pool.control),
     @columns.plot.diamond(idea.interval, @middle(), color_of(verdict)),
     @difference_cell(idea.interval, :strong),
-    @verdict_cell(wording.idea_verdict(verdict), verdict),
+    @verdict_cell(wording.idea_verdict(verdict), verdict, caveat),
   ]
 
   @add_group("pooled", cells, row_height)

@@ -30,3 +30,41 @@ test "the table has each variant, and totals that count a shared control once" {
     "Pooled | 3 variants in 2 tests | 93 / 2,400 | 30 / 1,400 | +1.27 | −0.27 to +2.68 | Unclear",
   ]
 }
+
+fn three_ideas() -> List<Test> {
+  [
+    sample_test("May", out_of(40, 1000), [("Mixed", out_of(120, 1000)), ("Bad", out_of(9, 1000))]),
+    sample_test("June", out_of(50, 1000), [("Mixed", out_of(45, 1000))]),
+    sample_test("July", out_of(50, 1000), [("Flat", out_of(51, 1000))]),
+    sample_test("August", out_of(20, 500), [("Flat", out_of(22, 500))]),
+  ]
+}
+
+test "the summary sets being ahead against being a winner" {
+  expect rows(chart_of(three_ideas()), "summary") == [
+    "Of 5 variants, 3 came out ahead and 1 is a winner."
+      + " Of 3 ideas, 1 clearly helps and 1 clearly hurts. Tests disagree on 1 idea.",
+  ]
+  expect rows(chart_of(three_ideas()[2..3]), "summary") == [
+    "Of 1 variant, 1 came out ahead and none is a winner."
+      + " Of 1 idea, none clearly helps and none clearly hurts.",
+  ]
+}
+
+test "only the idea whose tests disagree gets a note, right under its diamond" {
+  chart = chart_of(three_ideas())
+  expect rows(chart, "disagreement").map(note => note.replace(" | ", " ")) == [
+    "These tests disagree by more than chance would explain (p &lt; 0.001): +8.00 in “May”, but"
+      + " −0.50 in “June”. The diamond is only their average, so look for what set them apart.",
+  ]
+  expect rows(chart, "pooled").map(row => row.ends_with("| Helps | on average"))
+    == [true, false, false]
+  expect chart.contains(">on average</text></g>\n<g class=\"disagreement\">")
+}
+
+test "the footnotes give the adjustment, and mention a shared control only if there is one" {
+  footnotes = rows(chart_of(three_ideas()), "footnote").join(" ").replace(" | ", " ")
+  expect footnotes.contains("8 comparisons") and footnotes.contains("95% confidence")
+  expect footnotes.contains("4 tests and 8,000 emails") and footnotes.contains("†")
+  expect not chart_of(three_ideas()[1..]).contains("†")
+}

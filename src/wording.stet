@@ -1,5 +1,7 @@
 // The chart's words and numbers.
+import ./analysis { Analysis }
 import ./counts { Counts }
+import ./disagreement { Disagreement }
 import ./intervals { Interval, Points, Verdict }
 
 pub fn signed(points: Points) -> Text {
@@ -28,4 +30,57 @@ pub table idea_verdict(verdict: Verdict) -> Str {
   :winner  => "Helps"
   :loser   => "Hurts"
   :unclear => "Unclear"
+}
+
+pub fn summary(analysis: Analysis) -> Text {
+  intervals = analysis.ideas.flat_map(idea => idea.comparisons.map(row => row.interval))
+  ahead = intervals.count(interval => interval.estimate > 0)
+  winners = intervals.count(interval => interval.verdict() is :winner)
+  helping = analysis.ideas.count(idea => idea.interval.verdict() is :winner)
+  hurting = analysis.ideas.count(idea => idea.interval.verdict() is :loser)
+  disputed = analysis.ideas.count(idea => idea.disagreement is not none)
+
+  variants = intervals.size.with_noun("variant", "variants")
+  ideas = analysis.ideas.size.with_noun("idea", "ideas")
+  var text = "Of {variants}, {how_many(ahead, "came", "came")} out ahead"
+    + " and {how_many(winners, "is a winner", "are winners")}."
+    + " Of {ideas}, {how_many(helping, "clearly helps", "clearly help")}"
+    + " and {how_many(hurting, "clearly hurts", "clearly hurt")}."
+  if disputed > 0 {
+    text.add(" Tests disagree on {disputed.with_noun("idea", "ideas")}.")
+  }
+
+  text
+}
+
+fn how_many(count: Int, singular: Str, plural: Str) -> Text {
+  if count == 0 { "none {singular}" } else { count.with_noun(singular, plural) }
+}
+
+pub fn disagreement_note(found: Disagreement) -> Text {
+  chance = if found.p_value < 0.001 { "p < 0.001" } else { "p = {found.p_value.to_fixed(3)}" }
+  "These tests disagree by more than chance would explain ({chance}):"
+    + " {signed(found.best.estimate)} in “{found.best.test_name}”,"
+    + " but {signed(found.worst.estimate)} in “{found.worst.test_name}”."
+    + " The diamond is only their average, so look for what set them apart."
+}
+
+pub fn footnotes(analysis: Analysis) -> List<Text> {
+  confidence = "{analysis.confidence}".without_trailing_zeros()
+  var notes: List<Text> = [
+    "A dot is a variant's click rate minus its control's, and a diamond pools an idea's tests."
+      + " Bars and diamonds span the advantages that the clicks leave plausible, and an arrow marks"
+      + " one that runs off the scale.",
+    "A winner's interval lies wholly above zero. “Unclear” means that there's too little evidence,"
+      + " and not that there's no effect.",
+    "The intervals are widened for {analysis.interval_count.with_commas()} comparisons (Bonferroni),"
+      + " so that all of them hold together with {confidence}% confidence. They rest on"
+      + " {analysis.test_count.with_noun("test", "tests")} and {analysis.recipients.with_commas()} emails.",
+  ]
+
+  if analysis.ideas.any(idea => idea.comparisons.any(row => row.is_control_shared)) {
+    notes.push("† Several variants share this control group. A pooled total counts it once.")
+  }
+
+  notes
 }
