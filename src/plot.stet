@@ -51,7 +51,10 @@ pub fn Plot.diamond(self, interval: Interval, y: F64, color: Str) -> Html {
   )
   upper = corners.map(value => (@x(value), y - half_height_at(value, interval)))
   lower = corners.reversed().map(value => (@x(value), y + half_height_at(value, interval)))
-  "<g class=\"diamond\">{svg.polygon(upper + lower, color)}</g>{@arrows(interval, y, color)}"
+
+  // The spine keeps a diamond visible when it's narrower than a pixel.
+  spine = svg.line(upper[1], lower[1], color, 2.0)
+  "<g class=\"diamond\">{svg.polygon(upper + lower, color)}{spine}</g>{@arrows(interval, y, color)}"
 }
 
 // This is 0 at a tip, but not where the edge of the scale cuts the diamond short.

@@ -32,6 +32,10 @@ test "a diamond that leaves the scale is cut, and not squeezed" {
   expect drawn.count("arrow") == 1
 }
 
+test "a diamond that's narrower than a pixel still shows" {
+  expect diamond(-0.01, 0, 0.01).contains(`x1="150" y1="12" x2="150" y2="28"`)
+}
+
 test "ticks are labeled without needless zeros" {
   labels = plot.tick_labels(0.0).xml()
   expect [">−5<", ">0<", ">+5<", ">+10<"].all(label => labels.contains(label))
