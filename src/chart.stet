@@ -247,7 +247,7 @@ fn Page.add_comparison(edit self, row: Comparison) {
     @counts_cell(@columns.control_right, row.control.counts),
     @columns.plot.dot_and_bar(row.interval, @middle(), color_of(verdict)),
     @difference_cell(row.interval, :body),
-    @verdict_cell(wording.variant_verdict(verdict), verdict),
+    @verdict_cell(wording.variant_verdict(row.interval), verdict),
   ]
 
   if row.is_control_shared {
@@ -269,7 +269,7 @@ fn Page.add_pool(edit self, idea: Idea) {
     @total_cell(@columns.control_right, idea.pool.control),
     @columns.plot.diamond(idea.interval, @middle(), color_of(verdict)),
     @difference_cell(idea.interval, :strong),
-    @verdict_cell(wording.idea_verdict(verdict), verdict, caveat),
+    @verdict_cell(wording.idea_verdict(idea.interval), verdict, caveat),
   ]
 
   @add_group("pooled", cells, row_height)

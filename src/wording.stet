@@ -2,7 +2,7 @@
 import ./analysis { Analysis }
 import ./counts { Counts }
 import ./disagreement { Disagreement }
-import ./intervals { Interval, Points, Verdict }
+import ./intervals { Interval, Points }
 
 pub fn signed(points: Points) -> Text {
   if points > 0 { "+{points}" } else if points < 0 { "−{points.abs()}" } else { "{points}" }
@@ -20,16 +20,26 @@ pub fn percent(counts: Counts) -> Text {
   "{rate}%"
 }
 
-pub table variant_verdict(verdict: Verdict) -> Str {
-  :winner  => "Winner"
-  :loser   => "Worse"
-  :unclear => "Unclear"
+pub fn variant_verdict(interval: Interval) -> Str {
+  claim (result == "Winner") == (interval.low > 0)
+  claim (result == "Worse") == (interval.high < 0)
+
+  match interval.verdict() {
+    :winner => "Winner"
+    :loser => "Worse"
+    :unclear => "Unclear"
+  }
 }
 
-pub table idea_verdict(verdict: Verdict) -> Str {
-  :winner  => "Helps"
-  :loser   => "Hurts"
-  :unclear => "Unclear"
+pub fn idea_verdict(interval: Interval) -> Str {
+  claim (result == "Helps") == (interval.low > 0)
+  claim (result == "Hurts") == (interval.high < 0)
+
+  match interval.verdict() {
+    :winner => "Helps"
+    :loser => "Hurts"
+    :unclear => "Unclear"
+  }
 }
 
 pub fn summary(analysis: Analysis) -> Text {
