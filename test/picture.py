@@ -1,0 +1,117 @@
+#!/usr/bin/env python3
+"""Runs the built program on a large, awkward file, and reads its SVG back as a viewer would."""
+import csv
+import os
+import random
+import subprocess
+import xml.etree.ElementTree as ElementTree
+
+SVG = "{http://www.w3.org/2000/svg}"
+IDEAS = [f"Idea {number}" for number in range(40)]
+
+
+def make_rows():
+    """About 5,000 variants, from groups of one person up to nearly the limit of a trillion."""
+    rng = random.Random(1)
+    rows = [
+        ("Everyone", "control", "Plain", 499_000_000_000, 249_500_000_000),
+        ("Everyone", IDEAS[0], '<b>"Q&A"</b>, ]]> 🌱', 499_000_000_000, 254_000_000_000),
+    ]
+    for test in range(2500):
+        rate = rng.choice([0, 0.01, 0.04, 0.04, 0.3])
+        for at, idea in enumerate(["control"] + rng.choices(IDEAS, k=rng.randint(1, 3))):
+            size = rng.choice([1, 20, 300, 800, 2000, 5000])
+            clicks = round(size * rate * rng.uniform(0.6, 1.4))
+            rows.append((f"Test {test}", idea, f"Subject {test}.{at}", size, clicks))
+    return rows
+
+
+def number(text):
+    return float(text.replace("−", "-"))
+
+
+def texts(group):
+    return [element.text for element in group.iter(SVG + "text")]
+
+
+def child(group, name):
+    return group.find(f"{SVG}g[@class='{name}']")
+
+
+def fraction(rows):
+    return f"{sum(row[4] for row in rows):,} / {sum(row[3] for row in rows):,}"
+
+
+class Scale:
+    """The scale as its tick labels give it."""
+
+    def __init__(self, ticks):
+        self.low, self.high = number(ticks[0].text), number(ticks[-1].text)
+        self.left, self.right = float(ticks[0].get("x")), float(ticks[-1].get("x"))
+
+    def shows(self, x, value):
+        visible = min(max(value, self.low), self.high)
+        share = (visible - self.low) / (self.high - self.low)
+        return abs(float(x) - self.left - share * (self.right - self.left)) < 0.01
+
+
+def check_row(group, scale, estimate_text, range_text, verdict, words):
+    """Checks that the row's mark is at its printed numbers, and returns the mark's height."""
+    estimate = number(estimate_text)
+    low, high = map(number, range_text.split(" to "))
+    assert low <= estimate <= high and low < high, texts(group)
+    assert verdict == (words[0] if low > 0 else words[1] if high < 0 else "Unclear"), texts(group)
+    arrows = group.findall(f"{SVG}g[@class='arrow']")
+    assert len(arrows) == (low < scale.low) + (high > scale.high), texts(group)
+
+    if group.get("class") == "variant":
+        bar, dot = child(group, "bar").find(SVG + "line"), child(group, "bar").find(SVG + "circle")
+        ends, y = (bar.get("x1"), bar.get("x2")), float(bar.get("y1"))
+        assert (dot is not None) == (scale.low <= estimate <= scale.high), texts(group)
+        if dot is not None:
+            assert scale.shows(dot.get("cx"), estimate) and float(dot.get("cy")) == y, texts(group)
+    else:
+        points = child(group, "diamond").find(SVG + "polygon").get("points")
+        corners = [tuple(map(float, corner.split(","))) for corner in points.split()]
+        ends, y = (corners[0][0], corners[2][0]), (corners[1][1] + corners[4][1]) / 2
+        assert scale.shows(corners[1][0], estimate), texts(group)
+
+    assert scale.shows(ends[0], low) and scale.shows(ends[1], high), texts(group)
+    assert all(abs(float(text.get("y")) - y) <= 12 for text in group.iter(SVG + "text"))
+    return y
+
+
+def main():
+    rows = make_rows()
+    with open("tests.csv", "w", newline="", encoding="utf-8") as file:
+        csv.writer(file).writerows([("test", "idea", "subject", "recipients", "clicks")] + rows)
+    subprocess.run([os.environ["PROGRAM"], "tests.csv", "-o", "chart.svg"], check=True, timeout=120)
+    chart = ElementTree.parse("chart.svg").getroot()
+
+    controls = {row[0]: row for row in rows if row[1] == "control"}
+    undrawn = {row[2]: row for row in rows if row[1] != "control"}
+    pooled, verdicts, heights = [], set(), []
+    for group in chart.findall(SVG + "g"):
+        cells = texts(group)
+        if group.get("class") == "idea":
+            idea, scale, section = cells[0], Scale(list(child(group, "ticks"))), []
+        elif group.get("class") == "variant":
+            row = undrawn.pop(cells[0])
+            section.append(row)
+            assert row[1] == idea, cells
+            assert (cells[3], cells[5]) == (fraction([row]), fraction([controls[row[0]]])), cells
+            heights.append(check_row(group, scale, *cells[6:9], ("Winner", "Worse")))
+            verdicts.add(cells[8])
+        elif group.get("class") == "pooled":
+            pooled.append(idea)
+            each_control_once = {controls[row[0]] for row in section}
+            assert cells[2:4] == [fraction(section), fraction(each_control_once)], cells
+            heights.append(check_row(group, scale, *cells[4:7], ("Helps", "Hurts")))
+
+    assert not undrawn and sorted(pooled) == sorted(IDEAS)
+    assert verdicts == {"Winner", "Worse", "Unclear"}
+    heights.append(float(chart.get("height")))
+    assert all(below - above >= 38 for above, below in zip(heights, heights[1:]))
+
+
+main()
