@@ -15,10 +15,12 @@ pub fn fraction(counts: Counts) -> Text {
 }
 
 pub fn percent(counts: Counts) -> Text {
-  rate = Points.from_ratio(100 * counts.clicks, counts.recipients, :half_even)
+  rate = Points.from_ratio(100 * counts.clicks, counts.recipients, :half_up)
     else panic("a rate is at most 100%")
   "{rate}%"
 }
+
+expect percent(Counts { clicks: 33, recipients: 800 }) == "4.13%"  // As a spreadsheet rounds it.
 
 pub fn variant_verdict(interval: Interval) -> Str {
   claim (result == "Winner") == (interval.low > 0)
