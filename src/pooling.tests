@@ -60,6 +60,17 @@ test "tests with no clicks pool into an interval with real width" {
   expect pooled([silent, silent]) == Interval { low: -0.92, estimate: 0.00, high: 0.92 }
 }
 
+test "wildly unequal tests pool to somewhere between their own differences" {
+  huge = 400_000_000_000
+  extremes = [out_of(0, 1), out_of(1, 1), out_of(1, huge), out_of(huge - 1, huge)]
+  first = (each(extremes), each(extremes))
+  second = (each(extremes), each(extremes))
+  interval =
+    pooled([first, second].map(((variant, control)) => sample_test("T", control, [("Q", variant)])))
+  estimates = (single(first.0, first.1).estimate, single(second.0, second.1).estimate)
+  expect min(estimates.0, estimates.1) <= interval.estimate <= max(estimates.0, estimates.1)
+}
+
 // Each design lists its tests' variant size, control size and click rate.
 test "the pooled interval holds the true difference as often as it promises" {
   design: List<(Int, Int, F64)> = each(
