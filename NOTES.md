@@ -18,3 +18,28 @@
    the command, and is never skipped or guessed at.
 6. The picture says what the table says: each dot, bar and diamond is on its own row, at its numbers.
 7. An idea whose tests clearly disagree has a note that says so.
+
+## Other rules that a user would notice
+- Intervals are rounded outward to 0.01 of a point before they're judged, so a winner's printed
+  lower end is at least +0.01.
+- The confidence is at least 50 and below 100, so that 0.95 isn't taken for 0.95%.
+- Columns may be in any order, and other columns and empty rows are ignored. Cells may also be
+  separated by semicolons, tabs or bars. The file has to be UTF-8.
+- Names of columns, tests and ideas ignore case, and the first spelling is shown. In any cell, a run
+  of spaces counts as one.
+- A variant has one idea. The same subject twice in a test is refused, since it's probably a row
+  that was pasted twice. Subjects that differ in case are different.
+- Variants that share a control belong to one test. Controls in different tests are taken to be
+  different groups, even if their numbers match.
+- Counts are whole numbers without separators. A file may have a trillion recipients in all, which
+  is as far as the arithmetic is tested.
+- Tests, and the ideas within them, appear in the order that the file first names them.
+- An idea that only one test tried still gets a diamond, which counts as a comparison.
+- Disagreement is looked for between tests, and not between variants in one test. Its threshold
+  doesn't follow `--confidence`. The idea's verdict then says "on average".
+- The pooled row shows no click rates, since its advantage is a weighted average of the tests' own,
+  and can differ from what the totals suggest.
+- An interval more than three times as wide as the median may run off the scale, with an arrow. A
+  dot that's off the scale isn't drawn. The table always has the whole interval.
+- Text that's too long for its column is cut short, and a tooltip has all of it.
+- The chart is saved whole or not at all, and never over the file that's named as its input.
