@@ -74,6 +74,20 @@ test "the extreme counts all get an interval around their difference" {
   }
 }
 
+// Bisection tries halves, quarters and so on, which these sizes can cancel exactly.
+test "groups whose size is near a power of two get their margins" {
+  for power in 3..40 {
+    for size in ((1 << power) - 4)..=((1 << power) + 4) {
+      no_clicks = Sample.of(out_of(0, size)).margin_above(0.025)
+      expect (no_clicks / -(0.025.ln() / F64(size)).expm1()).is_near(1.0, 0.01)
+      for clicks in [1, 3, size / 4, size / 2, size - 1] {
+        sample = Sample.of(out_of(clicks, size))
+        expect sample.margin_below(0.025) > 0.0 and sample.margin_above(0.025) > 0.0
+      }
+    }
+  }
+}
+
 test "a trillion recipients get the margin of the normal distribution" {
   margin = Sample { rate: 0.5, size: 1e12 }.margin_below(0.025)
   expect (margin / 0.5e-6).is_near(1.96, 0.01)

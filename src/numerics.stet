@@ -30,7 +30,7 @@ pub fn beta_cdf(x: F64, a: F64, b: F64) -> F64 {
 
 // The incomplete beta function's continued fraction (DLMF 8.17.22), by Lentz's method.
 fn beta_fraction(x: F64, a: F64, b: F64) -> F64 {
-  var c = 1.0, d = 1.0 / (1.0 - (a + b) * x / (a + 1.0))
+  var c = 1.0, d = 1.0 / nonzero(1.0 - (a + b) * x / (a + 1.0))
   var value = d
   for step in 1..1_000_000 {
     m = F64(step)
@@ -38,8 +38,8 @@ fn beta_fraction(x: F64, a: F64, b: F64) -> F64 {
     odd_term = -(a + m) * (a + b + m) * x / ((a + 2.0 * m) * (a + 2.0 * m + 1.0))
     before = value
     for term in [even_term, odd_term] {
-      d = 1.0 / (1.0 + term * d)
-      c = 1.0 + term / c
+      d = 1.0 / nonzero(1.0 + term * d)
+      c = nonzero(1.0 + term / c)
       value *= c * d
     }
 
@@ -47,6 +47,12 @@ fn beta_fraction(x: F64, a: F64, b: F64) -> F64 {
   }
 
   panic("the beta fraction converges in thousands of steps, even for a trillion recipients")
+}
+
+// A denominator can round to exactly 0. Lentz's method puts a tiny number in its place, whose
+// effect the next term cancels.
+fn nonzero(denominator: F64) -> F64 {
+  if denominator == 0.0 { 1e-100 } else { denominator }
 }
 
 // The chance that a chi-squared variable is above x, by the finite series for whole degrees of

@@ -28,6 +28,12 @@ test "the beta distribution matches the binomial's tail" {
   }
 }
 
+test "the beta distribution is right where its fraction's first denominator rounds to zero" {
+  tries = 268_435_455.0
+  x = 1.0 - 2.0 / (tries + 1.0)
+  expect beta_cdf(x, tries, 1.0).is_near(x.pow(tries), 1e-5)
+}
+
 test "the beta distribution takes fractions" {
   // Beta(1/2, 1/2) is the arcsine distribution.
   expect beta_cdf(0.25, 0.5, 0.5).is_near(1.0 / 3.0, 1e-9)
