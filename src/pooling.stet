@@ -19,6 +19,8 @@ pub spec fn is_sum_of_controls(total: Counts, tests: [Test]) -> Bool {
 }
 
 pub fn Pool.of(tests: [Test], idea: Str) -> Pool {
+  require tests.any(test => test.variants.any(variant => variant.idea == idea))
+
   // Each test of the idea gives its control once, however many of its variants had that idea.
   claim is_sum_of_controls(result.control, tests_of(idea, tests))
   claim result.trials.map(trial => trial.control)
