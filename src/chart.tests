@@ -68,3 +68,52 @@ test "the footnotes give the adjustment, and mention a shared control only if th
   expect footnotes.contains("4 tests and 8,000 emails") and footnotes.contains("†")
   expect not chart_of(three_ideas()[1..]).contains("†")
 }
+
+const green = "#0b7a5e"
+const red = "#b8431a"
+const gray = "#5f6b78"
+
+// Each opening tag of this kind, with any text that follows it.
+fn tags(chart: Str, kind: Str) -> List<Text> {
+  chart.split('<').filter(tag => tag.starts_with("{kind} ")).map(tag => "{tag}")
+}
+
+fn attribute(tag: Str, name: Str) -> Text {
+  rest = tag.cut_text(" {name}=\"").1 else panic("the tag has no {name}")
+  rest.cut('"').0
+}
+
+// The text element that says exactly these words.
+fn label(chart: Str, words: Str) -> Text {
+  [only] = tags(chart, "text").filter(tag => tag.ends_with(">{words}"))
+    else panic("\"{words}\" should appear once")
+  only
+}
+
+// The colors of a row's bar and dot, or of its diamond and spine.
+fn mark_colors(row: Str, class: Str) -> List<Text> {
+  from_mark = row.cut_text("<g class=\"{class}\">").1 else panic("the row has no {class}")
+  mark = from_mark.cut_text("</g>").0
+  shapes = tags(mark, "circle") + tags(mark, "polygon")
+  tags(mark, "line").map(line => attribute(line, "stroke"))
+    + shapes.map(shape => attribute(shape, "fill"))
+}
+
+test "only a winner is green, and only a loser is red, in its mark and its word" {
+  (clicks, color, variant_word, idea_word) = each(
+    (120, green, "Winner", "Helps"),
+    (55, gray, "Unclear", "Unclear"),
+    (45, gray, "Unclear", "Unclear"),
+    (9, red, "Worse", "Hurts"),
+  )
+
+  chart = chart_of([sample_test("May", out_of(50, 1000), [("Q", out_of(clicks, 1000))])])
+  for (class, mark, word) in [("variant", "bar", variant_word), ("pooled", "diamond", idea_word)] {
+    row = chart.lines().first_where(line => line.starts_with("<g class=\"{class}\">"))
+      else panic("there's a {class} row")
+    expect mark_colors(row, mark) == [color, color]
+    expect attribute(label(row, word), "fill") == color
+    expect attribute(label(row, word), "font-weight")
+      == if color == gray { "normal" } else { "bold" }
+  }
+}

@@ -8,6 +8,7 @@ import xml.etree.ElementTree as ElementTree
 
 SVG = "{http://www.w3.org/2000/svg}"
 IDEAS = [f"Idea {number}" for number in range(40)]
+GREEN, RED, GRAY = "#0b7a5e", "#b8431a", "#5f6b78"
 
 
 def make_rows():
@@ -38,6 +39,10 @@ def child(group, name):
     return group.find(f"{SVG}g[@class='{name}']")
 
 
+def children(group, name):
+    return group.findall(f"{SVG}g[@class='{name}']")
+
+
 def fraction(rows):
     return f"{sum(row[4] for row in rows):,} / {sum(row[3] for row in rows):,}"
 
@@ -55,13 +60,22 @@ class Scale:
         return abs(float(x) - self.left - share * (self.right - self.left)) < 0.01
 
 
+def check_colors(group, verdict, color):
+    """Checks that the row's mark, its arrows and its verdict all have this color."""
+    marks = [mark for name in ("bar", "diamond", "arrow") for mark in children(group, name)]
+    painted = [shape for mark in marks for shape in mark]
+    painted += [text for text in group.iter(SVG + "text") if text.text == verdict]
+    assert {part.get("fill") or part.get("stroke") for part in painted} == {color}, texts(group)
+
+
 def check_row(group, scale, estimate_text, range_text, verdict, words):
     """Checks that the row's mark is at its printed numbers, and returns the mark's height."""
     estimate = number(estimate_text)
     low, high = map(number, range_text.split(" to "))
     assert low <= estimate <= high and low < high, texts(group)
     assert verdict == (words[0] if low > 0 else words[1] if high < 0 else "Unclear"), texts(group)
-    arrows = group.findall(f"{SVG}g[@class='arrow']")
+    check_colors(group, verdict, GREEN if low > 0 else RED if high < 0 else GRAY)
+    arrows = children(group, "arrow")
     assert len(arrows) == (low < scale.low) + (high > scale.high), texts(group)
 
     if group.get("class") == "variant":
