@@ -117,3 +117,51 @@ test "only a winner is green, and only a loser is red, in its mark and its word"
       == if color == gray { "normal" } else { "bold" }
   }
 }
+
+fn x_of(tag: Str, name: Str = "x") -> F64 {
+  attribute(tag, name).to_float() else panic("{name} should be a number")
+}
+
+fn better_and_worse() -> Text {
+  chart_of([
+    sample_test("May", out_of(50, 1000), [("Q", out_of(120, 1000))]),
+    sample_test("June", out_of(60, 1000), [("Q", out_of(9, 1000))]),
+  ])
+}
+
+test "each side of the plot is headed by the group that did better there" {
+  chart = better_and_worse()
+  ticks = tags(chart.cut_text("<g class=\"ticks\">").1?.cut_text("</g>").0 else "", "text")
+  zero = x_of(label(chart, "0"))
+  [variant_better, control_better] =
+    tags(chart, "circle").map(dot => x_of(dot, "cx")) else panic("there are two dots")
+  expect control_better < zero < variant_better
+
+  // Each heading starts at its own end of the scale, and its arrow points outward.
+  left = label(chart, "← control did better")
+  right = label(chart, "variant did better →")
+  expect x_of(left) == x_of(ticks[0]) and attribute(left, "text-anchor") == "start"
+  expect x_of(right) == x_of(ticks[ticks.size - 1]) and attribute(right, "text-anchor") == "end"
+}
+
+test "each cell of the table is under its own heading" {
+  chart = better_and_worse()
+  columns: List<(Str, List<Str>)> = [
+    ("Subject line", ["May variant 1", "Pooled"]),
+    ("Variant", ["12.00%", "120 / 1,000", "129 / 2,000"]),
+    ("Control", ["5.00%", "50 / 1,000", "110 / 2,000"]),
+    ("Advantage", ["+7.00", "+0.95"]),
+    ("Verdict", ["Winner", "Worse", "Unclear", "on average"]),
+  ]
+
+  for (heading, cells) in columns {
+    for cell in cells {
+      for name in ["x", "text-anchor"] {
+        expect attribute(label(chart, cell), name) == attribute(label(chart, heading), name)
+      }
+    }
+  }
+
+  edges = columns.map(((heading, _)) => x_of(label(chart, heading)))
+  expect every at in 1..edges.size { edges[at] - edges[at - 1] >= 20.0 }
+}

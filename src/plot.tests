@@ -40,3 +40,17 @@ test "ticks are labeled without needless zeros" {
   labels = plot.tick_labels(0.0).xml()
   expect [">−5<", ">0<", ">+5<", ">+10<"].all(label => labels.contains(label))
 }
+
+test "the grid has a line at each tick, and only zero's is dark" {
+  lines = plot.grid(10.0, 40.0).map(line => line.xml())
+  expect lines.size == 4
+  for at, x in [100, 150, 200, 250] {
+    expect lines[at].contains("x1=\"{x}\" y1=\"10\" x2=\"{x}\" y2=\"40\"")
+    expect lines[at].contains(ink) == (x == 150)
+  }
+}
+
+test "an arrow points outward, from the edge that its interval crosses" {
+  expect bar(-8, 0, 3).contains(`points="100,15.5 92,20 100,24.5"`)
+  expect bar(-3, 0, 12).contains(`points="250,15.5 258,20 250,24.5"`)
+}
