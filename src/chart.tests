@@ -62,6 +62,19 @@ test "only the idea whose tests disagree gets a note, right under its diamond" {
   expect chart.contains(">on average</text></g>\n<g class=\"disagreement\">")
 }
 
+test "a borderline disagreement gets its note and its p, whatever the confidence" {
+  confidence: analysis.Confidence = each(50, 95, 99.99)
+  (recipients, notes) = each((990, 1), (997, 0))
+  tests = [
+    sample_test("May", out_of(40, 1000), [("Q", out_of(40, 1000))]),
+    sample_test("June", out_of(40, 1000), [("Q", out_of(67, recipients))]),
+  ]
+
+  chart = draw(analysis.analyze(tests, confidence), "Title")
+  expect rows(chart, "disagreement").size == notes
+  expect chart.count("(p = 0.047): +2.77 in “June”, but 0.00 in “May”.") == notes
+}
+
 test "the footnotes give the adjustment, and mention a shared control only if there is one" {
   footnotes = rows(chart_of(three_ideas()), "footnote").join(" ").replace(" | ", " ")
   expect footnotes.contains("8 comparisons") and footnotes.contains("95% confidence")

@@ -30,6 +30,19 @@ test "large tests get the textbook's Q" {
   expect found.p_value.is_near(8.3e-5, 0.5e-5)
 }
 
+// These p-values were worked out separately, from sums of binomial terms and a search for the least
+// Q. One more recipient takes each from just below 0.05 to just above it, at 0.0501.
+test "tests disagree exactly when p is below 0.05" {
+  tie = trial("Tie", out_of(40, 1000), out_of(40, 1000))
+  (ties, clicks, recipients, p_value) = each((1, 67, 996, 0.049599), (2, 70, 995, 0.049496))
+  just_below = trial("Up", out_of(clicks, recipients), out_of(40, 1000))
+  just_above = trial("Up", out_of(clicks, recipients + 1), out_of(40, 1000))
+
+  found = find(List.filled(ties, tie) + [just_below]) else panic("they disagree")
+  expect found.p_value.is_near(p_value, 1e-6)
+  expect find(List.filled(ties, tie) + [just_above]) is none
+}
+
 test "the widest disagreement is found" {
   all = out_of(50, 50)
   nobody = out_of(0, 50)
