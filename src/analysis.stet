@@ -1,7 +1,7 @@
 // Works out everything that the chart says, with one allowance for chance across all of it.
 import ./counts { Counts }
 import ./disagreement { Disagreement }
-import ./experiments { Group, Test }
+import ./experiments { Group, Test, Variant }
 import ./intervals { Difference, Interval, Sample, Tail }
 import ./pooling { Pool }
 
@@ -33,15 +33,47 @@ pub data Analysis {
   ideas: List<Idea>,
 }
 
+// Each variant that tried an idea, in the file's order, with its own test's name and control.
+spec fn pairings_of(idea: Str, tests: [Test]) -> [(Text, Group, Group)] {
+  tests.flat_map(test => pairings_among(idea, test, test.variants))
+}
+
+spec fn pairings_among(idea: Str, test: Test, variants: [Variant]) -> [(Text, Group, Group)] {
+  with_idea = variants.filter(variant => variant.idea == idea)
+  with_idea.map(variant => (test.name, variant.group, test.control))
+}
+
+spec fn pairings_in(rows: [Comparison]) -> [(Text, Group, Group)] {
+  rows.map(row => (row.test_name, row.variant, row.control))
+}
+
 pub fn analyze(tests: [Test], confidence: Confidence) -> Analysis {
   require not tests.is_empty()
+
+  // Each idea that a variant tried has one section, and no other idea has any.
+  claim result.ideas.all_distinct(idea => idea.name)
+  claim every test in tests {
+    every variant in test.variants { result.ideas.any(idea => idea.name == variant.idea) }
+  }
+
+  claim every idea in result.ideas { not pooling.tests_of(idea.name, tests).is_empty() }
+
+  // A section has a row for each of its idea's variants, beside that variant's own control.
+  claim every idea in result.ideas {
+    pairings_in(idea.comparisons) == pairings_of(idea.name, tests)
+  }
+
+  // Each idea's totals count each of its variants once.
+  claim every idea in result.ideas {
+    pooling.is_sum_of_variants(idea.pool.variants, idea.name, tests)
+  }
 
   // Each idea's totals count a shared control once.
   claim every idea in result.ideas {
     pooling.is_sum_of_controls(idea.pool.control, pooling.tests_of(idea.name, tests))
   }
 
-  idea_names = Set.of(tests.flat_map(test => test.variants.map(variant => variant.idea))).keys()
+  idea_names = ideas_in(tests)
   interval_count = tests.sum(test => test.variants.size) + idea_names.size
   tail = adjusted_tail(confidence, interval_count)
   Analysis {
@@ -51,6 +83,20 @@ pub fn analyze(tests: [Test], confidence: Confidence) -> Analysis {
     recipients: tests.sum(test => recipients_of(test)),
     ideas: idea_names.map(name => analyze_idea(name, tests, tail)),
   }
+}
+
+// In the order that the tests first try them.
+fn ideas_in(tests: [Test]) -> List<Text> {
+  claim result.all_distinct(name => name)
+  claim every test in tests {
+    every variant in test.variants { result.has(variant.idea) }
+  }
+
+  claim every name in result {
+    tests.any(test => test.variants.any(variant => variant.idea == name))
+  }
+
+  Set.of(tests.flat_map(test => test.variants.map(variant => variant.idea))).keys()
 }
 
 // Bonferroni's adjustment shares the chance of error among both ends of every interval. It holds
@@ -64,6 +110,11 @@ fn recipients_of(test: Test) -> Int {
 }
 
 fn analyze_idea(name: Str, tests: [Test], tail: Tail) -> Idea {
+  claim result.name == name and not pooling.tests_of(name, tests).is_empty()
+  claim pairings_in(result.comparisons) == pairings_of(name, tests)
+  claim pooling.is_sum_of_variants(result.pool.variants, name, tests)
+  claim pooling.is_sum_of_controls(result.pool.control, pooling.tests_of(name, tests))
+
   pool = Pool.of(tests, name)
   Idea {
     name,
@@ -75,10 +126,17 @@ fn analyze_idea(name: Str, tests: [Test], tail: Tail) -> Idea {
 }
 
 fn compare_variants(idea: Str, tests: [Test], tail: Tail) -> List<Comparison> {
+  claim pairings_in(result) == pairings_of(idea, tests)
+
   var comparisons = List<Comparison>()
-  for test in tests {
+  for done, test in tests {
+    invariant pairings_in(comparisons) == pairings_of(idea, tests[..done])
+
     control = Sample.of(test.control.counts)
-    for variant in test.variants {
+    for at, variant in test.variants {
+      invariant pairings_in(comparisons)
+        == pairings_of(idea, tests[..done]) + pairings_among(idea, test, test.variants[..at])
+
       if variant.idea != idea { continue }
       comparisons.push(Comparison {
         test_name: test.name,

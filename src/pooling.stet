@@ -1,6 +1,6 @@
 // Pools the repeated tests of one idea.
 import ./counts { Counts }
-import ./experiments { Test }
+import ./experiments { Test, Variant }
 import ./intervals { Difference, Sample, Tail }
 
 // One test's evidence on one idea. Its variants with that idea are merged into one group, so the
@@ -18,6 +18,36 @@ pub spec fn is_sum_of_controls(total: Counts, tests: [Test]) -> Bool {
     and total.clicks == tests.sum(test => test.control.counts.clicks)
 }
 
+pub spec fn variants_of(idea: Str, test: Test) -> [Variant] {
+  test.variants.filter(variant => variant.idea == idea)
+}
+
+pub spec fn is_sum_of_variants(total: Counts, idea: Str, tests: [Test]) -> Bool {
+  total.recipients == tests.sum(test => variant_recipients(idea, test))
+    and total.clicks == tests.sum(test => variant_clicks(idea, test))
+}
+
+spec fn variant_recipients(idea: Str, test: Test) -> Int {
+  variants_of(idea, test).sum(variant => variant.group.counts.recipients)
+}
+
+spec fn variant_clicks(idea: Str, test: Test) -> Int {
+  variants_of(idea, test).sum(variant => variant.group.counts.clicks)
+}
+
+// A trial has its test's control, and the total of the variants there that tried the idea.
+pub spec fn is_trial_of(trial: Trial, idea: Str, test: Test) -> Bool {
+  trial.test_name == test.name
+    and trial.control == test.control.counts
+    and trial.variants.recipients == variant_recipients(idea, test)
+    and trial.variants.clicks == variant_clicks(idea, test)
+}
+
+pub spec fn are_trials_of(trials: [Trial], idea: Str, tests: [Test]) -> Bool {
+  tried = tests_of(idea, tests)
+  trials.size == tried.size and every at, trial in trials { is_trial_of(trial, idea, tried[at]) }
+}
+
 pub fn Pool.of(tests: [Test], idea: Str) -> Pool {
   require tests.any(test => test.variants.any(variant => variant.idea == idea))
 
@@ -26,11 +56,19 @@ pub fn Pool.of(tests: [Test], idea: Str) -> Pool {
   claim result.trials.map(trial => trial.control)
     == tests_of(idea, tests).map(test => test.control.counts)
 
+  // Each of the idea's variants counts once, in the total and in its own test's trial.
+  claim is_sum_of_variants(result.variants, idea, tests)
+  claim are_trials_of(result.trials, idea, tests)
+
   // The totals never show more control recipients than the team really had.
   claim result.control.recipients <= tests.sum(test => test.control.counts.recipients)
 
   tried = tests.filter(test => test.variants.any(variant => variant.idea == idea))
   trials = tried.map(test => Trial.of(test, idea))
+  proof other_tests_add_nothing(idea, tests)
+  prove trials.sum(trial => trial.variants.recipients)
+    == tried.sum(test => variant_recipients(idea, test))
+  prove trials.sum(trial => trial.variants.clicks) == tried.sum(test => variant_clicks(idea, test))
   Pool {
     variants: counts.total(trials.map(trial => trial.variants)),
     control: counts.total(tried.map(test => test.control.counts)),
@@ -38,7 +76,16 @@ pub fn Pool.of(tests: [Test], idea: Str) -> Pool {
   }
 }
 
+proof fn other_tests_add_nothing(idea: Str, tests: [Test]) {
+  claim tests_of(idea, tests).sum(test => variant_recipients(idea, test))
+    == tests.sum(test => variant_recipients(idea, test))
+  claim tests_of(idea, tests).sum(test => variant_clicks(idea, test))
+    == tests.sum(test => variant_clicks(idea, test))
+}
+
 fn Trial.of(test: Test, idea: Str) -> Trial {
+  claim is_trial_of(result, idea, test)
+
   with_idea = test.variants.filter(variant => variant.idea == idea)
   Trial {
     test_name: test.name,
