@@ -1,4 +1,6 @@
 // Works out everything that the chart says, with one allowance for chance across all of it.
+part proofs/analysis
+
 import ./counts { Counts }
 import ./disagreement { Disagreement }
 import ./experiments { Group, Test, Variant }
@@ -47,6 +49,19 @@ spec fn pairings_in(rows: [Comparison]) -> [(Text, Group, Group)] {
   rows.map(row => (row.test_name, row.variant, row.control))
 }
 
+// A row's bar is its own variant against its own control, at this tail.
+spec fn has_own_interval(row: Comparison, tail: Tail) -> Bool {
+  variant = Sample.of(row.variant.counts)
+  control = Sample.of(row.control.counts)
+  row.interval == Difference.between(variant, control, tail).interval()
+}
+
+// Every bar of an idea, and its diamond, are at this tail.
+spec fn has_intervals_at(idea: Idea, tail: Tail) -> Bool {
+  idea.interval == idea.pool.difference(tail).interval()
+    and every row in idea.comparisons { has_own_interval(row, tail) }
+}
+
 pub fn analyze(tests: [Test], confidence: Confidence) -> Analysis {
   require not tests.is_empty()
 
@@ -73,15 +88,40 @@ pub fn analyze(tests: [Test], confidence: Confidence) -> Analysis {
     pooling.is_sum_of_controls(idea.pool.control, pooling.tests_of(idea.name, tests))
   }
 
+  // The adjustment counts every bar and diamond, and every one of them gets it.
+  claim result.confidence == confidence
+  claim result.interval_count == result.ideas.sum(idea => idea.comparisons.size + 1)
+  claim every idea in result.ideas {
+    has_intervals_at(idea, adjusted_tail(confidence, result.interval_count))
+  }
+
+  // An idea's diamond and its note come from its own trials.
+  claim every idea in result.ideas {
+    pooling.are_trials_of(idea.pool.trials, idea.name, tests)
+      and identical(idea.disagreement, disagreement.find(idea.pool.trials))
+  }
+
   idea_names = ideas_in(tests)
   interval_count = tests.sum(test => test.variants.size) + idea_names.size
   tail = adjusted_tail(confidence, interval_count)
+
+  // This is a loop because the claims above can't be proved through `map`.
+  var ideas = List<Idea>()
+  for name in idea_names { ideas.push(analyze_idea(name, tests, tail)) }
+
+  proof rows_add_up(idea_names, tests)
+  prove every at, idea in ideas {
+    idea.comparisons.size == pairings_of(idea_names[at], tests).size
+  }
+
+  prove ideas.sum(idea => idea.comparisons.size)
+    == idea_names.sum(name => pairings_of(name, tests).size)
   Analysis {
     confidence,
     interval_count,
     test_count: tests.size,
     recipients: tests.sum(test => recipients_of(test)),
-    ideas: idea_names.map(name => analyze_idea(name, tests, tail)),
+    ideas,
   }
 }
 
@@ -102,6 +142,11 @@ fn ideas_in(tests: [Test]) -> List<Text> {
 // Bonferroni's adjustment shares the chance of error among both ends of every interval. It holds
 // however the intervals depend on each other, as they do through shared controls and pooling.
 fn adjusted_tail(confidence: Confidence, interval_count: Int) -> Tail {
+  require interval_count >= 2
+
+  // The chances at all the ends add up to what the confidence leaves, apart from float rounding.
+  claim (2.0 * F64(interval_count) * result + F64(confidence.units) / 10_000.0 - 1.0).abs() <= 1e-14
+
   F64((100 - confidence).units) / 10_000.0 / F64(2 * interval_count)
 }
 
@@ -114,6 +159,9 @@ fn analyze_idea(name: Str, tests: [Test], tail: Tail) -> Idea {
   claim pairings_in(result.comparisons) == pairings_of(name, tests)
   claim pooling.is_sum_of_variants(result.pool.variants, name, tests)
   claim pooling.is_sum_of_controls(result.pool.control, pooling.tests_of(name, tests))
+  claim pooling.are_trials_of(result.pool.trials, name, tests)
+  claim has_intervals_at(result, tail)
+  claim identical(result.disagreement, disagreement.find(result.pool.trials))
 
   pool = Pool.of(tests, name)
   Idea {
@@ -127,6 +175,7 @@ fn analyze_idea(name: Str, tests: [Test], tail: Tail) -> Idea {
 
 fn compare_variants(idea: Str, tests: [Test], tail: Tail) -> List<Comparison> {
   claim pairings_in(result) == pairings_of(idea, tests)
+  claim every row in result { has_own_interval(row, tail) }
 
   var comparisons = List<Comparison>()
   for done, test in tests {
