@@ -1,5 +1,5 @@
 // Confidence intervals for the difference between two click rates, and what may be said of one.
-import ./counts { Counts }
+import ./counts { Counts, max_recipients }
 import ./numerics
 
 // Percentage points. The table, the picture and the verdict all use these same rounded numbers.
@@ -13,50 +13,102 @@ pub type Tail = F64 where 0.0 < it < 0.5
 
 // A click rate, and the number of recipients whose evidence it's worth.
 pub data Sample { rate: F64, size: F64 }
+  where 0.0 <= rate <= 1.0 and 0.0 <= size <= F64(max_recipients)
 
 pub fn Sample.of(counts: Counts) -> Sample {
+  claim never panics
+
   Sample { rate: counts.rate(), size: F64(counts.recipients) }
 }
 
 // How far the true rate may be below this one, by Clopper and Pearson's exact limit. The more usual
 // Wilson limit is far too sure of a click or two in a small group, and crowns false winners.
 fn Sample.margin_below(self, tail: Tail) -> F64 {
+  // There's always room for one more recipient, who wouldn't have clicked.
+  claim result >= @rate / (@size + 1.0) - 1e-15
+
+  // Even a trillion recipients leave a margin that's larger than any rounding error.
+  claim result >= @rate * 9e-13 - 1e-15 and 0.0 <= result <= 1.0
+
   if @rate == 0.0 { return 0.0 }
   clicks = @rate * @size
   limit = numerics.bisect(0.0, @rate, rate => {
     numerics.beta_cdf(rate, clicks, @size - clicks + 1.0) < tail
   })
 
-  @rate - limit
+  // The exact limit is below its beta distribution's mean, for any tail under 1/e. So this changes
+  // no margin, but it keeps the margin's size from depending on the accuracy of beta_cdf.
+  max(@rate - limit, @rate / (@size + 1.0))
 }
 
 fn Sample.margin_above(self, tail: Tail) -> F64 {
+  claim result >= (1.0 - @rate) / (@size + 1.0) - 2e-15
+  claim result >= (1.0 - @rate) * 9e-13 - 2e-15 and 0.0 <= result <= 1.0
+
   Sample { rate: 1.0 - @rate, size: @size }.margin_below(tail)
 }
 
 // A variant's click rate minus its control's, and how far the truth may be on each side of that.
-pub data Difference { value: F64, margin_below: F64, margin_above: F64 }
+pub type Difference {
+  pub readonly value: F64,
+  pub readonly margin_below: F64,
+  pub readonly margin_above: F64,
+}
+  claim -1.0 <= @value <= 1.0 and 0.0 <= @margin_below <= 2.0 and 0.0 <= @margin_above <= 2.0
+  // A margin can only vanish on a side where the difference has reached -1 or 1.
+  claim @margin_below >= (1.0 + @value) * 4e-13 - 2e-14
+  claim @margin_above >= (1.0 - @value) * 4e-13 - 2e-14
 
 // Joins the two rates' margins by Newcombe's square-and-add method.
 pub fn Difference.between(variant: Sample, control: Sample, tail: Tail) -> Difference {
+  claim result.value == variant.rate - control.rate
+  claim result.margin_above >= (1.0 - variant.rate) / (variant.size + 1.0) - 2e-14
+  claim result.margin_below >= (1.0 - control.rate) / (control.size + 1.0) - 2e-14
+
   Difference {
     value: variant.rate - control.rate,
-    margin_below: variant.margin_below(tail).hypot(control.margin_above(tail)),
-    margin_above: variant.margin_above(tail).hypot(control.margin_below(tail)),
+    margin_below: square_and_add(variant.margin_below(tail), control.margin_above(tail)),
+    margin_above: square_and_add(variant.margin_above(tail), control.margin_below(tail)),
   }
+}
+
+// This is `hypot`, in a form that a proof can follow.
+fn square_and_add(first: F64, second: F64) -> F64 {
+  proved require 0.0 <= first <= 1.0 and 0.0 <= second <= 1.0
+  claim first - 1e-14 <= result and second - 1e-14 <= result and 0.0 <= result <= 2.0
+
+  (first * first + second * second).sqrt()
 }
 
 // The ends are rounded outward, so that rounding can't make a winner or shrink a bar to nothing.
 pub fn Difference.interval(self) -> Interval {
-  Interval {
-    low: to_points(@value - @margin_below, :floor),
-    estimate: to_points(@value, :half_even),
-    high: to_points(@value + @margin_above, :ceiling),
-  }
+  // So an Interval's own rule, that it has width, can't stop the command.
+  claim never panics except [nearest_points]
+
+  // Rounding never pulls an end inward.
+  claim F64(result.low.units) <= (@value - @margin_below) * 10_000.0 or result.low == -100
+  claim F64(result.high.units) >= (@value + @margin_above) * 10_000.0 or result.high == 100
+
+  lowest = (@value - @margin_below) * 10_000.0
+  highest = (@value + @margin_above) * 10_000.0
+  prove lowest < highest and lowest < 10_000.0 and highest > -10_000.0
+
+  // Two rates can't differ by more than 100 points.
+  low = Points.units(lowest.floor().to_int_clamped(-10_000, 10_000))
+  high = Points.units(highest.ceil().to_int_clamped(-10_000, 10_000))
+  prove F64(low.units) <= lowest or low == -100
+  prove F64(high.units) >= highest or high == 100
+  prove low < high
+  Interval { low, estimate: nearest_points(@value, low, high), high }
 }
 
-fn to_points(difference: F64, rounding: Round) -> Points {
-  Points.from_float(difference * 100.0, rounding) else panic("rates differ by at most 1")
+// A tie is rounded by its printed digits, which a proof can't follow.
+fn nearest_points(difference: F64, low: Points, high: Points) -> Points {
+  claim low <= result <= high
+
+  points = Points.from_float(difference * 100.0, :half_even) else panic("rates differ by at most 1")
+  if not (low <= points <= high) { panic("the ends were rounded away from the difference") }
+  points
 }
 
 pub type Verdict = winner | loser | unclear

@@ -2,8 +2,16 @@
 
 // Finds where `is_below` turns from true to false, between `low` and `high`.
 pub fn bisect(low: F64, high: F64, is_below: fn(F64) -> Bool) -> F64 {
+  // Whatever `is_below` says, a search among rates gives a rate, with some room for rounding.
+  spec is_among_rates = 0.0 <= low <= high <= 1.0
+  claim if is_among_rates { 0.0 <= result <= 1.001 }
+
   var from = low, to = high
-  for _ in 0..60 {  // That's more halvings than a float has bits of precision.
+  for step in 0..60 {  // That's more halvings than a float has bits of precision.
+    spec most = 1.0 + F64(step) * 1e-14
+
+    invariant if is_among_rates { 0.0 <= from <= most and 0.0 <= to <= most }
+
     middle = (from + to) / 2.0
     if is_below(middle) { from = middle } else { to = middle }
   }
