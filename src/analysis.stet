@@ -4,7 +4,7 @@ part proofs/analysis
 import ./counts { Counts }
 import ./disagreement { Disagreement }
 import ./experiments { Group, Test, Variant }
-import ./intervals { Difference, Interval, Sample, Tail }
+import ./intervals { Interval, Tail }
 import ./pooling { Pool }
 
 // A percentage. The lower limit catches 0.95 written for 95, which would crown nearly anything.
@@ -51,9 +51,7 @@ spec fn pairings_in(rows: [Comparison]) -> [(Text, Group, Group)] {
 
 // A row's bar is its own variant against its own control, at this tail.
 spec fn has_own_interval(row: Comparison, tail: Tail) -> Bool {
-  variant = Sample.of(row.variant.counts)
-  control = Sample.of(row.control.counts)
-  row.interval == Difference.between(variant, control, tail).interval()
+  row.interval == intervals.compare(row.variant.counts, row.control.counts, tail)
 }
 
 // Every bar of an idea, and its diamond, are at this tail.
@@ -181,7 +179,6 @@ fn compare_variants(idea: Str, tests: [Test], tail: Tail) -> List<Comparison> {
   for done, test in tests {
     invariant pairings_in(comparisons) == pairings_of(idea, tests[..done])
 
-    control = Sample.of(test.control.counts)
     for at, variant in test.variants {
       invariant pairings_in(comparisons)
         == pairings_of(idea, tests[..done]) + pairings_among(idea, test, test.variants[..at])
@@ -192,7 +189,7 @@ fn compare_variants(idea: Str, tests: [Test], tail: Tail) -> List<Comparison> {
         variant: variant.group,
         control: test.control,
         is_control_shared: test.variants.size > 1,
-        interval: Difference.between(Sample.of(variant.group.counts), control, tail).interval(),
+        interval: intervals.compare(variant.group.counts, test.control.counts, tail),
       })
     }
   }

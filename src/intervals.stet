@@ -1,4 +1,6 @@
 // Confidence intervals for the difference between two click rates, and what may be said of one.
+part proofs/intervals
+
 import ./counts { Counts, max_recipients }
 import ./numerics
 
@@ -17,6 +19,7 @@ pub data Sample { rate: F64, size: F64 }
 
 pub fn Sample.of(counts: Counts) -> Sample {
   claim never panics
+  claim result.rate == counts.rate() and result.size == F64(counts.recipients)
 
   Sample { rate: counts.rate(), size: F64(counts.recipients) }
 }
@@ -80,14 +83,21 @@ fn square_and_add(first: F64, second: F64) -> F64 {
   (first * first + second * second).sqrt()
 }
 
+// An interval's ends are beyond the difference's margins, or as far out as a difference can be.
+spec fn covers(interval: Interval, difference: Difference) -> Bool {
+  lowest = (difference.value - difference.margin_below) * 10_000.0
+  highest = (difference.value + difference.margin_above) * 10_000.0
+  (F64(interval.low.units) <= lowest or interval.low == -100)
+    and (F64(interval.high.units) >= highest or interval.high == 100)
+}
+
 // The ends are rounded outward, so that rounding can't make a winner or shrink a bar to nothing.
 pub fn Difference.interval(self) -> Interval {
   // So an Interval's own rule, that it has width, can't stop the command.
   claim never panics except [nearest_points]
 
   // Rounding never pulls an end inward.
-  claim F64(result.low.units) <= (@value - @margin_below) * 10_000.0 or result.low == -100
-  claim F64(result.high.units) >= (@value + @margin_above) * 10_000.0 or result.high == 100
+  claim covers(result, self)
 
   lowest = (@value - @margin_below) * 10_000.0
   highest = (@value + @margin_above) * 10_000.0
@@ -109,6 +119,31 @@ fn nearest_points(difference: F64, low: Points, high: Points) -> Points {
   points = Points.from_float(difference * 100.0, :half_even) else panic("rates differ by at most 1")
   if not (low <= points <= high) { panic("the ends were rounded away from the difference") }
   points
+}
+
+// A variant's advantage over its control.
+pub fn compare(variant: Counts, control: Counts, tail: Tail) -> Interval {
+  // Nothing is crowned unless its click rate was higher, or condemned unless it was lower.
+  claim if result.low > 0 { variant.rate() > control.rate() }
+  claim if result.high < 0 { variant.rate() < control.rate() }
+
+  // With no clicks, the interval reaches to both sides of zero. It leaves room for the next
+  // recipient in either group to have clicked, so it's wide when the groups are small.
+  claim if variant.clicks == 0 and control.clicks == 0 {
+    result.low < 0 < result.high
+      and F64(result.high.units) >= 10_000.0 / (F64(variant.recipients) + 1.0) - 1e-9
+      and -F64(result.low.units) >= 10_000.0 / (F64(control.recipients) + 1.0) - 1e-9
+  }
+
+  difference = Difference.between(Sample.of(variant), Sample.of(control), tail)
+  interval = difference.interval()
+  proof sign_follows_the_rates(variant.rate(), control.rate(), difference, interval)
+  if variant.clicks == 0 and control.clicks == 0 {
+    prove variant.rate() == 0.0 and control.rate() == 0.0 and difference.value == 0.0
+    proof ends_reach(difference, interval, F64(variant.recipients), F64(control.recipients))
+  }
+
+  interval
 }
 
 pub type Verdict = winner | loser | unclear

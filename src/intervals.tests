@@ -1,9 +1,3 @@
-import ./counts { max_recipients }
-
-fn compare(variant: Counts, control: Counts, tail: Tail) -> Interval {
-  Difference.between(Sample.of(variant), Sample.of(control), tail).interval()
-}
-
 fn out_of(clicks: Int, recipients: Int) -> Counts { Counts { clicks, recipients } }
 
 // These were worked out separately, by adding up binomial terms.
