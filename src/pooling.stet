@@ -1,5 +1,5 @@
 // Pools the repeated tests of one idea.
-import ./counts { Counts }
+import ./counts { Counts, max_recipients }
 import ./experiments { Test, Variant }
 import ./intervals { Difference, Sample, Tail }
 
@@ -96,6 +96,8 @@ fn Trial.of(test: Test, idea: Str) -> Trial {
 
 // Mantel and Haenszel's weight. It ignores clicks, so a test with none counts like any other.
 fn Trial.weight(self) -> F64 {
+  claim 0.4 <= result <= 1e12
+
   1.0 / (1.0 / F64(@variants.recipients) + 1.0 / F64(@control.recipients))
 }
 
@@ -111,11 +113,26 @@ pub fn Pool.difference(self, tail: Tail) -> Difference {
 // Graubard). Its weights alone give a size even when nobody clicked. That's reduced if the heavily
 // weighted groups are also the noisy ones.
 fn weighted_sample(groups: [(Counts, F64)]) -> Sample {
+  require not groups.is_empty()
+  proved require every group in groups { 0.4 <= group.1 <= 1e12 }
+
+  // The result is always a valid Sample, which is what gives a diamond its width.
+  claim never panics
+
   if groups is [(only, _)] { return Sample.of(only) }
 
   var total_weight = 0.0, weighted_rates = 0.0, spread = 0.0, variance = 0.0
-  for (group, weight) in groups {
+  for at, (group, weight) in groups {
+    invariant 0.0 <= weighted_rates <= total_weight
+    invariant total_weight <= F64(at) * 2e12 and (at == 0 or total_weight >= 0.3)
+    invariant 0.0 <= spread <= F64(at) * 2e24 and (at == 0 or spread >= 1e-13)
+    invariant 0.0 <= variance <= F64(at) * 2e24
+
     share = weight * weight / F64(group.recipients)
+    prove 1e-13 <= share <= 1.1e24 and 0.0 <= group.rate() <= 1.0
+    prove 0.0 <= 1.0 - group.rate() <= 1.0
+    prove 0.0 <= share * group.rate() <= 1.2e24
+    prove 0.0 <= share * group.rate() * (1.0 - group.rate()) <= 1.3e24
     total_weight += weight
     weighted_rates += weight * group.rate()
     spread += share
@@ -124,6 +141,14 @@ fn weighted_sample(groups: [(Counts, F64)]) -> Sample {
 
   rate = weighted_rates / total_weight
   variance_if_alike = spread * rate * (1.0 - rate)
-  inflation = if variance > variance_if_alike > 0.0 { variance / variance_if_alike } else { 1.0 }
-  Sample { rate, size: total_weight * total_weight / spread / inflation }
+  reduction = if variance > variance_if_alike > 0.0 { variance_if_alike / variance } else { 1.0 }
+  prove 0.0 <= rate <= 1.0
+  prove 0.0 <= reduction <= 1.0
+  prove 0.3 <= total_weight <= 1e30 and 1e-13 <= spread <= 1e42
+
+  // Only rounding could make the groups worth more recipients than a file can have.
+  size_if_alike = min(total_weight / spread * total_weight, F64(max_recipients))
+  prove 0.0 <= size_if_alike <= 1e12
+  prove 0.0 <= size_if_alike * reduction <= 1e12
+  Sample { rate, size: size_if_alike * reduction }
 }
