@@ -51,6 +51,24 @@ test "the summary sets being ahead against being a winner" {
   ]
 }
 
+test "the summary tells winners from losers and ties, and counts every note" {
+  control = out_of(50, 1000)
+  (up, tie, down) = (out_of(120, 1000), control, out_of(5, 1000))
+  chart = chart_of([
+    sample_test("May", control, [("Good", up), ("Bad", down), ("Awful", down), ("Mixed", down)]),
+    sample_test("June", control, [("Good", up), ("Flat", tie), ("Mixed", out_of(95, 1000))]),
+    sample_test("July", control, [("Awful", tie), ("Bad", down)]),
+  ])
+
+  expect rows(chart, "summary") == [
+    "Of 9 variants, 3 came out ahead and 3 are winners."
+      + " Of 5 ideas, 1 clearly helps and 2 clearly hurt. Tests disagree on 2 ideas.",
+  ]
+  expect chart.count(">Winner<") == 3 and chart.count(">Worse<") == 4
+  expect chart.count(">Helps<") == 1 and chart.count(">Hurts<") == 2
+  expect rows(chart, "disagreement").size == 2
+}
+
 test "only the idea whose tests disagree gets a note, right under its diamond" {
   chart = chart_of(three_ideas())
   expect rows(chart, "disagreement").map(note => note.replace(" | ", " ")) == [
@@ -80,6 +98,28 @@ test "the footnotes give the adjustment, and mention a shared control only if th
   expect footnotes.contains("8 comparisons") and footnotes.contains("95% confidence")
   expect footnotes.contains("4 tests and 8,000 emails") and footnotes.contains("†")
   expect not chart_of(three_ideas()[1..]).contains("†")
+}
+
+test "the footnotes say how to read the chart, at the confidence that was chosen" {
+  tests = [
+    sample_test("May", out_of(40, 1000), [("Q", out_of(50, 900)), ("E", out_of(30, 800))]),
+    sample_test("June", out_of(50, 700), [("Q", out_of(45, 600)), ("E", out_of(9, 100))]),
+    sample_test("July", out_of(5, 50), [("Q", out_of(4, 40)), ("Q", out_of(3, 30))]),
+    sample_test("August", out_of(1, 20), [("Q", out_of(1, 10))]),
+    sample_test("September", out_of(1, 2), [("E", out_of(1, 1))]),
+  ]
+
+  chart = draw(analysis.analyze(tests, 97.5), "Title")
+  expect rows(chart, "footnote").map(note => note.replace(" | ", " ")) == [
+    "A dot is a variant&#39;s click rate minus its control&#39;s, and a diamond pools an idea&#39;s"
+      + " tests. Bars and diamonds span the advantages that the clicks leave plausible, and an arrow"
+      + " marks one that runs off the scale.",
+    "A winner&#39;s interval lies wholly above zero. “Unclear” means that there&#39;s too little"
+      + " evidence, and not that there&#39;s no effect.",
+    "The intervals are widened for 10 comparisons (Bonferroni), so that all of them hold together"
+      + " with 97.5% confidence. They rest on 5 tests and 4,253 emails.",
+    "† Several variants share this control group. A pooled total counts it once.",
+  ]
 }
 
 const green = "#0b7a5e"
