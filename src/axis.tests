@@ -13,6 +13,12 @@ test "one huge interval doesn't squash the rest" {
   expect Axis.fitting(ordinary + [from_to(-60, 70)]) == Axis.fitting(ordinary)
 }
 
+test "an interval may only run off the scale if it's over three times as wide as the median" {
+  usual = List.filled(3, from_to(-1, 1))
+  expect Axis.fitting(usual + [from_to(-1, 5)]).high == 5
+  expect Axis.fitting(usual + [from_to(-1, 5.01)]).high == 1
+}
+
 type End = Int where -10_000 <= it < 10_000
 
 fn spanning(ends: (End, End)) -> Interval {

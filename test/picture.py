@@ -8,7 +8,7 @@ import xml.etree.ElementTree as ElementTree
 
 SVG = "{http://www.w3.org/2000/svg}"
 IDEAS = [f"Idea {number}" for number in range(40)]
-GREEN, RED, GRAY = "#0b7a5e", "#b8431a", "#5f6b78"
+GREEN, RED, GRAY, INK = "#0b7a5e", "#b8431a", "#5f6b78", "#1f2933"
 
 
 def make_rows():
@@ -95,6 +95,32 @@ def check_row(group, scale, estimate_text, range_text, verdict, words):
     return y
 
 
+def check_zero_lines(chart, scale, heights):
+    """Checks that a dark line at zero passes through every mark's row."""
+    lines = [line for line in chart.findall(SVG + "line") if line.get("stroke") == INK]
+    assert all(scale.shows(line.get(end), 0) for line in lines for end in ("x1", "x2"))
+    spans = [(float(line.get("y1")), float(line.get("y2"))) for line in lines]
+    assert all(any(top < y < bottom for top, bottom in spans) for y in heights)
+
+
+def check_legible(chart, scale):
+    """Checks that no text is hidden by another group, its own background, the plot or an edge."""
+    bottom = 0
+    for group in chart.findall(SVG + "g"):
+        words = list(group.iter(SVG + "text"))
+        assert min(float(text.get("y")) - float(text.get("font-size")) for text in words) >= bottom
+        bottom = max(float(text.get("y")) for text in words)
+        backgrounds = {band.get("fill") for band in group.iter(SVG + "rect")}
+        assert not backgrounds & {text.get("fill") for text in words}, texts(group)
+        if group.get("class") in ("variant", "pooled"):
+            for text in words:
+                x = float(text.get("x"))
+                assert not scale.left - 10 <= x <= scale.right + 10, texts(group)
+                assert 0 < x <= float(chart.get("width")) - 60, texts(group)
+
+    assert bottom < float(chart.get("height"))
+
+
 def main():
     rows = make_rows()
     with open("tests.csv", "w", newline="", encoding="utf-8") as file:
@@ -124,6 +150,9 @@ def main():
 
     assert not undrawn and sorted(pooled) == sorted(IDEAS)
     assert verdicts == {"Winner", "Worse", "Unclear"}
+    check_zero_lines(chart, scale, heights)
+    check_legible(chart, scale)
+    assert child(chart, "disagreement") is not None
     heights.append(float(chart.get("height")))
     assert all(below - above >= 38 for above, below in zip(heights, heights[1:]))
 
