@@ -41,6 +41,61 @@ test "a spreadsheet's export is read, with its extra columns and empty rows" {
   expect parse(exported) == parse(header + "May,control,News,110,5\nMay,Question,Ready?,100,9")
 }
 
+test "cells may be separated by semicolons, tabs or bars" {
+  rows = header + "May,control,News,110,5\nMay,Question,Ready?,100,9\n"
+  expect parse(rows.replace(",", each(";", "\t", "|"))) == parse(rows)
+}
+
+test "names ignore case and odd spaces in any alphabet, but subjects keep their case" {
+  rows = "Été,control,News,10,1\nÉTÉ\u{a0},Émoji,\u{a0}NEWS,20,2\nété,éMOJI,news,30,3\n"
+  variants: List<Variant> = [
+    Variant { idea: "Émoji", group: group("NEWS", 2, 20) },
+    Variant { idea: "Émoji", group: group("news", 3, 30) },
+  ]
+
+  expect parse(header + rows) == [Test { name: "Été", control: group("News", 1, 10), variants }]
+}
+
+test "the limit of a trillion recipients is on the whole file" {
+  rows = header + "May,control,A,400000000000,0\nMay,Q,B,400000000000,0\nJune,control,C,1,0\n"
+  expect refusal(rows + "June,Q,D,199999999999,0") == "accepted"
+  expect refusal(rows + "June,Q,D,200000000000,0")
+    == "line 5: the file has more than 1,000,000,000,000 recipients"
+}
+
+// Cells that a careless reader might take for a comment, a header, a control or several cells.
+table Awkward | cell: Str {
+  plain       | "Plain"
+  comment     | "# 1"
+  heading     | "idea"
+  nearly      | "control tone"
+  split       | "a, b; c|d"
+  quoted      | "\"Hi\" 🌷"
+}
+
+data Entry { test: Awkward, idea: Awkward, subject: Awkward, clicks: u8, others: u8 }
+
+fn csv_line(test: Str, idea: Str, sent: Group) -> Text {
+  cells = [test, idea, sent.subject[..]].map(cell => "\"{cell.replace("\"", "\"\"")}\"")
+  "{cells.join(",")},{sent.counts.recipients},{sent.counts.clicks}\n"
+}
+
+test "every row that's written is read back, in its own test" (first: Entry, more: List<Entry>) {
+  var text = copy header, tests = Map<Text, Test>()
+  for at, entry in [first] + more {
+    (name, idea) = (entry.test.cell, entry.idea.cell)
+    sent = group("{entry.subject.cell} {at}", entry.clicks, Int(entry.clicks) + entry.others + 1)
+    text.add(csv_line(name, idea, sent))
+
+    control = group("Usual", at, 1000 + at)
+    if not tests.has(name) { text.add(csv_line(name, "control", control)) }
+    edit test = tests.get_or_insert(name, Test { name, control, variants: [] })
+    test.variants.push(Variant { idea, group: sent })
+  }
+
+  expect parse(text) == tests.values()
+}
+
 test "a file without tests is refused" {
   hint = "the first line must name test, idea, subject, recipients, clicks"
   expect refusal("") == "there's no test column; {hint}"
