@@ -107,14 +107,36 @@ fn read_counts(reader: csv.Reader, recipients_left: Int) -> Counts {
   Counts { clicks, recipients }
 }
 
+fn Row.is_control(self) -> Bool { unicode.name_key(@idea) == control_tag }
+
 fn assemble_test(name: Str, rows: [Row]) -> Test {
+  // One row is the control, and each of the others is a variant.
+  claim if succeeds {
+    result.variants.size == rows.size - 1
+      and rows.any(row => row.is_control() and row.group == result.control)
+      and every row in rows {
+        row.is_control()
+          or result.variants.any(variant => variant.idea == row.idea and variant.group == row.group)
+      }
+  }
+
   var control: Group? = none, variants = List<Variant>(), subjects = Set<Text>()
-  for row in rows {
+  for at, row in rows {
+    invariant variants.size == if control is none { at } else { at - 1 }
+    invariant if control is some(group) {
+      rows[..at].any(done => done.is_control() and done.group == group)
+    }
+
+    invariant every done in rows[..at] {
+      done.is_control()
+        or variants.any(variant => variant.idea == done.idea and variant.group == done.group)
+    }
+
     if not subjects.add(row.group.subject) {
       fail error_on(row.line, "test \"{name}\" already has the subject \"{row.group.subject}\"")
     }
 
-    if unicode.name_key(row.idea) != control_tag {
+    if not row.is_control() {
       variants.push(Variant { idea: row.idea, group: row.group })
     } else if control is none {
       control = row.group
