@@ -1,5 +1,5 @@
 // These tests run the real main on a simulated machine.
-import server/scenarios { CommandResult, read_file, run_command, write_file }
+import server/scenarios { CommandResult, check_all_or_nothing, read_file, run_command, write_file }
 
 const header = "test,idea,subject,recipients,clicks\n"
 const one_test = header + "May,control,News,1000,30\nMay,Question,Ready?,1000,60\n"
@@ -31,9 +31,18 @@ test "the options reach the chart" with scenarios {
   })
 }
 
+test "the confidence is 95% unless another is chosen, from 50 to 99.99" with scenarios {
+  with_tool(() => {
+    expect run_command("in.csv") == run_command("in.csv --confidence 95")
+    for confidence in ["50", "95", "99.99"] {
+      expect run_command("in.csv --confidence {confidence}").stdout.contains(" {confidence}% ")
+    }
+  })
+}
+
 test "a confidence that's a fraction or a certainty is refused" with scenarios {
   with_tool(() => {
-    for confidence in ["0.95", "100"] {
+    for confidence in ["0.95", "49.99", "100"] {
       result = run_command("in.csv --confidence {confidence}")
       expect result.exit_code == 2 and result.stdout == ""
       expect result.stderr.contains("must be at least 50 and below 100")
@@ -59,5 +68,12 @@ test "the chart never overwrites its input" with scenarios {
     expect run_command("in.csv -o ./in.csv")
       == refused(1, "the chart would overwrite the file that it's made from")
     expect read_file("in.csv") == one_test
+  })
+}
+
+test "the chart is saved whole or not at all" with scenarios {
+  with_tool(() => {
+    write_file("chart.svg", "old")
+    check_all_or_nothing("in.csv -o chart.svg")
   })
 }
