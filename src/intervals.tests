@@ -52,6 +52,14 @@ test "a smaller tail never narrows an interval" (variant: Counts, control: Count
   expect strict.low <= loose.low and loose.high <= strict.high
 }
 
+// The proof of width rests on this floor. If a margin ever sat on it, the search would have failed.
+test "the exact limit clears the margin's floor, even at the lowest confidence" (counts: Counts) {
+  sample = Sample.of(counts)
+  if counts.clicks > 0 {
+    expect sample.margin_below(0.125) > sample.rate / (sample.size + 1.0)
+  }
+}
+
 test "the extreme counts all get an interval around their difference" {
   var extremes = List<Counts>()
   for size in [1, 3, 1_000_000, max_recipients] {
