@@ -112,8 +112,6 @@ pub fn analyze(tests: [Test], confidence: Confidence) -> Analysis {
     idea.comparisons.size == pairings_of(idea_names[at], tests).size
   }
 
-  prove ideas.sum(idea => idea.comparisons.size)
-    == idea_names.sum(name => pairings_of(name, tests).size)
   Analysis {
     confidence,
     interval_count,
@@ -177,6 +175,7 @@ fn compare_variants(idea: Str, tests: [Test], tail: Tail) -> List<Comparison> {
 
   var comparisons = List<Comparison>()
   for done, test in tests {
+    // The rows so far are those of the earlier tests.
     invariant pairings_in(comparisons) == pairings_of(idea, tests[..done])
 
     for at, variant in test.variants {

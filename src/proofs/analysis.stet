@@ -29,10 +29,5 @@ proof fn variants_add_up(names: [Text], variants: [Variant]) {
   if variants.last() is some(last) {
     earlier = variants[..variants.size - 1]
     variants_add_up(names, earlier)
-    prove names.count(name => name == last.idea) == 1
-    prove every name in names {
-      variants.count(variant => variant.idea == name)
-        == earlier.count(variant => variant.idea == name) + (if name == last.idea { 1 } else { 0 })
-    }
   }
 }

@@ -11,17 +11,6 @@ proof fn sign_follows_the_rates(
   require covers(interval, difference)
   claim if interval.low > 0 { variant > control }
   claim if interval.high < 0 { variant < control }
-
-  prove if interval.low > 0 {
-    (difference.value - difference.margin_below) * 10_000.0 >= 1.0
-  }
-
-  prove if interval.high < 0 {
-    (difference.value + difference.margin_above) * 10_000.0 <= -1.0
-  }
-
-  prove if interval.low > 0 { difference.value >= 1e-5 }
-  prove if interval.high < 0 { difference.value <= -1e-5 }
 }
 
 proof fn ends_reach(
@@ -38,7 +27,10 @@ proof fn ends_reach(
   claim F64(interval.high.units) >= 10_000.0 / (variant_size + 1.0) - 1e-9
   claim -F64(interval.low.units) >= 10_000.0 / (control_size + 1.0) - 1e-9
 
+  // The upper end has the room that the variant's size leaves.
   margin_in_units(difference.margin_above, difference.value, variant_size)
+
+  // The lower end has the control's.
   margin_in_units(difference.margin_below, difference.value, control_size)
 }
 
