@@ -64,6 +64,7 @@ pub type Difference {
 
 // Joins the two rates' margins by Newcombe's square-and-add method.
 pub fn Difference.between(variant: Sample, control: Sample, tail: Tail) -> Difference {
+  claim never panics except [numerics.beta_fraction]
   claim result.value == variant.rate - control.rate
   claim result.margin_above >= (1.0 - variant.rate) / (variant.size + 1.0) - 2e-14
   claim result.margin_below >= (1.0 - control.rate) / (control.size + 1.0) - 2e-14
@@ -123,6 +124,9 @@ fn nearest_points(difference: F64, low: Points, high: Points) -> Points {
 
 // A variant's advantage over its control.
 pub fn compare(variant: Counts, control: Counts, tail: Tail) -> Interval {
+  // Any two groups get an interval, unless one of these two run-time checks fails.
+  claim never panics except [numerics.beta_fraction, nearest_points]
+
   // Nothing is crowned unless its click rate was higher, or condemned unless it was lower.
   claim if result.low > 0 { variant.rate() > control.rate() }
   claim if result.high < 0 { variant.rate() < control.rate() }

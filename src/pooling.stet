@@ -2,6 +2,7 @@
 import ./counts { Counts, max_recipients }
 import ./experiments { Test, Variant }
 import ./intervals { Difference, Sample, Tail }
+import ./numerics
 
 // One test's evidence on one idea. Its variants with that idea are merged into one group, so the
 // control that they share appears once, and trials are independent of each other.
@@ -104,6 +105,9 @@ fn Trial.weight(self) -> F64 {
 // A weighted average of the trials' own differences. Subtracting the totals' rates would instead
 // credit an idea for having been sent to more people in a good week (Simpson's paradox).
 pub fn Pool.difference(self, tail: Tail) -> Difference {
+  require not @trials.is_empty()
+  claim never panics except [numerics.beta_fraction]
+
   variants = weighted_sample(@trials.map(trial => (trial.variants, trial.weight())))
   control = weighted_sample(@trials.map(trial => (trial.control, trial.weight())))
   Difference.between(variants, control, tail)
