@@ -16,12 +16,14 @@
 4. A test with no clicks still gets an interval with real width.
 5. Every variant in the file is on the chart once, under its idea. A row that can't be right stops
    the command, and is never skipped or guessed at.
-6. The picture says what the table says: each dot, bar and diamond is on its own row, at its numbers.
+6. The picture says what the table says: each dot, bar and diamond is on its own row, at its numbers,
+   in its verdict's color, and the headings name the side that did better.
 7. An idea whose tests clearly disagree has a note that says so.
 
 ## Other rules that a user would notice
 - Intervals are rounded outward to 0.01 of a point before they're judged, so a winner's printed
   lower end is at least +0.01.
+- Winners and ideas that help are green, those that do worse are red, and unclear ones are gray.
 - The confidence is at least 50 and below 100, so that 0.95 isn't taken for 0.95%.
 - Columns may be in any order, and other columns and empty rows are ignored. Cells may also be
   separated by semicolons, tabs or bars. The file has to be UTF-8.

@@ -29,18 +29,39 @@ and one or more variants, each tagged with the idea that it tries. Clicks count 
 - **Tests disagree** when Cochran's Q has p below 0.05. That p is approximate when clicks are few.
 
 ## What's proved, and what isn't
+The proofs about the results start from the tests as they were read, and stop before the drawing.
+
 Proved:
 - Given its interval, a variant gets the word "Winner" exactly when that lies wholly above zero, and
   "Worse" exactly when it lies wholly below. The same goes for an idea's "Helps" and "Hurts".
-- An idea's pooled control total, and the list of tests that its diamond is worked out from, have
-  the control of each test that tried the idea exactly once.
+- A winning variant had a higher click rate than its control, and a worse one had a lower rate.
+- Each idea that was tried has one section. That has one row for each of the idea's variants, with
+  its own test's name and control, and no other rows.
+- An idea's totals, and the list of tests that its diamond and its note are worked out from, have
+  each of its variants once, and the control of each test that tried it once.
+- The adjustment counts every bar and diamond, and shares what the confidence leaves equally among
+  their ends. Each bar is worked out from that share and its own variant's and control's counts, and
+  each diamond from that share and its idea's tests. The formulas for the limits are only tested.
+- Every bar and diamond has width, so a lack of it can't stop the command. This rests on a floor
+  under each margin, of the rate divided by one more than the group's size. That the exact limit
+  always clears this floor is only tested.
+- If neither group had a click, the bar reaches to both sides of zero. Each end leaves room for one
+  click in one more than its group's size, to within a billionth of a point.
+- Once a test's rows have been gathered, one becomes its control and every other one a variant, or
+  else the file is refused.
 
-Checked on every run: each interval has some width, and contains its estimate.
+Checked on every run, where a failure would stop the command with no chart:
+- The series behind the exact limits converges, and a rounded estimate lies inside its interval.
+  Given valid counts and totals, it's proved that nothing else stops an interval being worked out.
+- The indexes and ranges in the rest of the program, such as that a total is at most a trillion.
 
 Only tested:
-- The intervals and the adjustment, against separately computed values. Exact sums and simulations
+- The limits and the pooled average, against separately computed values. Exact sums and simulations
   show that false winners are no commoner than promised, for the group sizes that were tried.
-- That a test with no clicks gets an interval wide enough for the rates that could give none.
-- Reading the file, the variants' totals, and finding disagreement.
-- The drawing. A script reads a chart of 5,000 variants back, and checks that each appears once,
-  with its counts and its verdict, and that each mark is on its row at the printed numbers.
+- That a test with no clicks gets an interval wide enough for all the rates that could give none.
+- Reading the file's cells, gathering its rows into tests, and which files are refused.
+- Finding disagreement, with cases just on each side of p = 0.05.
+- The summary and the footnotes, and that a chart is saved whole, even in a crash.
+- The drawing, with each verdict's color, the headings of the columns and of the plot's two sides,
+  and the line at zero. A script reads a chart of 5,000 variants back, and checks that each appears
+  once, with its counts, verdict and color, and that each mark is on its row at the printed numbers.
