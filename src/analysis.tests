@@ -82,3 +82,13 @@ test "when nothing works, at most one chart in twenty crowns anything" {
 
   expect charts_with_a_crown <= 10
 }
+
+// At the variant's 4%, one control of 50 in eight has no clicks.
+test "a small control's bad luck doesn't crown an idea that was also tried on lapsed readers" {
+  tests = [
+    sample_test("Members", out_of(0, 50), [("Q", out_of(200, 5000))]),
+    sample_test("Lapsed", out_of(0, 10_000), [("Q", out_of(0, 500))]),
+  ]
+
+  expect analyze(tests, 95).ideas[0].interval.verdict() == :unclear
+}
