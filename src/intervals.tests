@@ -1,4 +1,4 @@
-fn out_of(clicks: Int, recipients: Int) -> Counts { Counts { clicks, recipients } }
+import ./samples { out_of, outcomes }
 
 // These were worked out separately, by adding up binomial terms.
 test "intervals match reference values, rounded outward" {
@@ -93,17 +93,6 @@ test "groups whose size is near a power of two get their margins" {
 test "a trillion recipients get the margin of the normal distribution" {
   margin = Sample { rate: 0.5, size: 1e12 }.margin_below(0.025)
   expect (margin / 0.5e-6).is_near(1.96, 0.01)
-}
-
-// Every count of clicks that has any real chance, with that chance.
-fn outcomes(recipients: Int, rate: F64) -> List<(Counts, F64)> {
-  var likely = List<(Counts, F64)>(), chance = (1.0 - rate).powi(recipients)
-  for clicks in 0..=recipients {
-    if chance > 1e-9 { likely.push((out_of(clicks, recipients), chance)) }
-    chance *= F64(recipients - clicks) / F64(clicks + 1) * rate / (1.0 - rate)
-  }
-
-  likely
 }
 
 test "a variant that's no better wins no more often than the tail allows" {

@@ -1,6 +1,7 @@
+import math
 import random
 import ./intervals { Interval }
-import ./samples { out_of, sample_test, send }
+import ./samples { out_of, outcomes, sample_test, send }
 
 fn pooled(tests: [Test]) -> Interval { Pool.of(tests, "Q").difference(0.025).interval() }
 
@@ -92,4 +93,50 @@ test "the pooled interval holds the true difference as often as it promises" {
   }
 
   expect misses <= 50
+}
+
+type GroupSize = Int where 1 <= it <= 100_000
+data Sizes { variant: GroupSize, control: GroupSize }
+
+fn Sizes.weight(self) -> F64 { F64(@variant * @control) / F64(@variant + @control) }
+
+// The click rate at which a group this size has a 2.5% chance of no clicks.
+fn unlucky_rate(recipients: Int) -> F64 { 1.0 - 0.025.pow(1.0 / F64(recipients)) }
+
+test "with no clicks, a diamond leaves room for any one group to have just been unlucky" (
+  first: Sizes,
+  more: List<Sizes>,
+) {
+  design = [first] + more
+  interval = pooled(design.map(sizes => {
+    sample_test("T", out_of(0, sizes.control), [("Q", out_of(0, sizes.variant))])
+  }))
+
+  total_weight = math.sum_of(design, sizes => sizes.weight())
+  for sizes in design {
+    units_per_rate = 10_000.0 * sizes.weight() / total_weight
+    expect F64(interval.high.units) >= units_per_rate * unlucky_rate(sizes.variant)
+    expect F64(interval.low.units) <= -units_per_rate * unlucky_rate(sizes.control)
+  }
+}
+
+// Adds up every outcome of one test, beside another in which nobody ever clicks.
+test "an idea that does nothing gets a verdict no more often than the tail allows" {
+  (variant_size, control_size, rate) =
+    each((1000, 15, 0.1), (15, 1000, 0.1), (2000, 50, 0.04), (50, 2000, 0.06), (200, 200, 0.02))
+  (silent_variant, silent_control) = each((60, 4000), (4000, 60), (500, 10_000), (300, 300))
+  silent = sample_test("Silent", out_of(0, silent_control), [("Q", out_of(0, silent_variant))])
+
+  var chance_of_helps = 0.0, chance_of_hurts = 0.0
+  for (variant, variant_chance) in outcomes(variant_size, rate) {
+    for (control, control_chance) in outcomes(control_size, rate) {
+      match pooled([sample_test("T", control, [("Q", variant)]), silent]).verdict() {
+        :winner => chance_of_helps += variant_chance * control_chance
+        :loser => chance_of_hurts += variant_chance * control_chance
+        :unclear => {}
+      }
+    }
+  }
+
+  expect chance_of_helps <= 0.025 and chance_of_hurts <= 0.025
 }

@@ -23,3 +23,14 @@ pub fn send(edit rng: random.Rng, recipients: Int, rate: F64) -> Counts {
 
   Counts { clicks, recipients }
 }
+
+// Every count of clicks that has any real chance, with that chance.
+pub fn outcomes(recipients: Int, rate: F64) -> List<(Counts, F64)> {
+  var likely = List<(Counts, F64)>(), chance = (1.0 - rate).powi(recipients)
+  for clicks in 0..=recipients {
+    if chance > 1e-9 { likely.push((out_of(clicks, recipients), chance)) }
+    chance *= F64(recipients - clicks) / F64(clicks + 1) * rate / (1.0 - rate)
+  }
+
+  likely
+}
