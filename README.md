@@ -25,7 +25,8 @@ and one or more variants, each tagged with the idea that it tries. Clicks count 
   method. It errs on the wide side, and has real width even with no clicks.
 - **Multiple comparisons** are allowed for by Bonferroni's method, over all the bars and diamonds.
 - **A diamond** is the Mantel-Haenszel average of the tests' differences, with Korn-Graubard limits.
-  A test's variants with the same idea are merged first, so their control counts once.
+  Those allow for one more click where it would weigh most, as Fay and Feuer's do. A test's variants
+  with the same idea are merged first, so their control counts once.
 - **Tests disagree** when Cochran's Q has p below 0.05. That p is approximate when clicks are few.
 
 ## What's proved, and what isn't

@@ -114,8 +114,8 @@ pub fn Pool.difference(self, tail: Tail) -> Difference {
 }
 
 // The groups' weighted rate, with the size of a single group that would be as precise (Korn and
-// Graubard). Its weights alone give a size even when nobody clicked. That's reduced if the heavily
-// weighted groups are also the noisy ones.
+// Graubard). It's the smaller of the size that the weights give, and the size that the clicks' own
+// variance gives.
 fn weighted_sample(groups: [(Counts, F64)]) -> Sample {
   require not groups.is_empty()
   proved require every group in groups { 0.4 <= group.1 <= 1e12 }
@@ -126,11 +126,13 @@ fn weighted_sample(groups: [(Counts, F64)]) -> Sample {
   if groups is [(only, _)] { return Sample.of(only) }
 
   var total_weight = 0.0, weighted_rates = 0.0, spread = 0.0, variance = 0.0
+  var heaviest_click = 0.0
   for at, (group, weight) in groups {
     invariant 0.0 <= weighted_rates <= total_weight
     invariant total_weight <= F64(at) * 2e12 and (at == 0 or total_weight >= 0.3)
     invariant 0.0 <= spread <= F64(at) * 2e24 and (at == 0 or spread >= 1e-13)
     invariant 0.0 <= variance <= F64(at) * 2e24
+    invariant 0.0 <= heaviest_click <= 1.1e12 and (at == 0 or heaviest_click >= 1e-13)
 
     share = weight * weight / F64(group.recipients)
     prove 1e-13 <= share <= 1.1e24 and 0.0 <= group.rate() <= 1.0
@@ -141,18 +143,23 @@ fn weighted_sample(groups: [(Counts, F64)]) -> Sample {
     weighted_rates += weight * group.rate()
     spread += share
     variance += share * group.rate() * (1.0 - group.rate())
+    heaviest_click = max(heaviest_click, weight / F64(group.recipients))
   }
 
   rate = weighted_rates / total_weight
-  variance_if_alike = spread * rate * (1.0 - rate)
-  reduction = if variance > variance_if_alike > 0.0 { variance_if_alike / variance } else { 1.0 }
   prove 0.0 <= rate <= 1.0
-  prove 0.0 <= reduction <= 1.0
   prove 0.3 <= total_weight <= 1e30 and 1e-13 <= spread <= 1e42
+  size_by_weights = total_weight / spread * total_weight
+
+  // A small group that happened to get no clicks shows no variance, however much it weighs. So, as
+  // Fay and Feuer do, this allows for one more click, in the group where a click weighs most.
+  weighted_clicks = weighted_rates * (1.0 - rate) + heaviest_click
+  click_variance = variance + heaviest_click * heaviest_click
+  prove 0.0 <= weighted_clicks <= 1e31
+  prove 1e-27 <= click_variance <= 1e43
+  size_by_clicks = weighted_clicks / click_variance * total_weight
+  prove 0.0 <= size_by_clicks and 0.0 <= size_by_weights
 
   // Only rounding could make the groups worth more recipients than a file can have.
-  size_if_alike = min(total_weight / spread * total_weight, F64(max_recipients))
-  prove 0.0 <= size_if_alike <= 1e12
-  prove 0.0 <= size_if_alike * reduction <= 1e12
-  Sample { rate, size: size_if_alike * reduction }
+  Sample { rate, size: min(min(size_by_weights, size_by_clicks), F64(max_recipients)) }
 }

@@ -45,6 +45,16 @@ test "evenly split tests pool like one large test" {
   expect pooled(tests) == single(out_of(60, 1000), out_of(30, 1000))
 }
 
+// This was worked out separately, by integrating the beta density.
+test "lopsided tests pool to the reference value" {
+  tests = [
+    sample_test("May", out_of(2, 50), [("Q", out_of(200, 5000))]),
+    sample_test("June", out_of(80, 10_000), [("Q", out_of(6, 500))]),
+  ]
+
+  expect pooled(tests) == Interval { low: -0.76, estimate: 0.36, high: 1.77 }
+}
+
 test "an idea gets no credit for being sent widely in a good week" {
   // The totals are 91 against 19 clicks in 1,000, yet each test is a tie.
   tests = [
