@@ -218,3 +218,12 @@ test "each cell of the table is under its own heading" {
   edges = columns.map(((heading, _)) => x_of(label(chart, heading)))
   expect every at in 1..edges.size { edges[at] - edges[at - 1] >= 20.0 }
 }
+
+test "a winner in one test and a loser in another get a note, among many small tests" {
+  up = sample_test("Up", out_of(40, 1000), [("Q", out_of(76, 1000))])
+  down = sample_test("Down", out_of(76, 1000), [("Q", out_of(40, 1000))])
+  small = sample_test("Small", out_of(8, 200), [("Q", out_of(8, 200))])
+  chart = chart_of([up, down] + List.filled(14, small))
+  expect chart.count(">Winner<") == 1 and chart.count(">Worse<") == 1
+  expect rows(chart, "disagreement").size == 1
+}
