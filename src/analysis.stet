@@ -60,6 +60,16 @@ spec fn has_intervals_at(idea: Idea, tail: Tail) -> Bool {
     and every row in idea.comparisons { has_own_interval(row, tail) }
 }
 
+// One test's interval lies wholly above another's.
+spec fn has_tests_apart(idea: Idea, tail: Tail) -> Bool {
+  any upper in idea.pool.trials {
+    any lower in idea.pool.trials {
+      intervals.compare(upper.variants, upper.control, tail).low
+        > intervals.compare(lower.variants, lower.control, tail).high
+    }
+  }
+}
+
 pub fn analyze(tests: [Test], confidence: Confidence) -> Analysis {
   require not tests.is_empty()
 
@@ -97,6 +107,13 @@ pub fn analyze(tests: [Test], confidence: Confidence) -> Analysis {
   claim every idea in result.ideas {
     pooling.are_trials_of(idea.pool.trials, idea.name, tests)
       and identical(idea.disagreement, disagreement.find(idea.pool.trials))
+  }
+
+  // Two tests that contradict each other always get a note, whatever the idea's other tests say.
+  claim every idea in result.ideas {
+    if has_tests_apart(idea, adjusted_tail(confidence, result.interval_count)) {
+      idea.disagreement is not none
+    }
   }
 
   idea_names = ideas_in(tests)
@@ -158,6 +175,7 @@ fn analyze_idea(name: Str, tests: [Test], tail: Tail) -> Idea {
   claim pooling.are_trials_of(result.pool.trials, name, tests)
   claim has_intervals_at(result, tail)
   claim identical(result.disagreement, disagreement.find(result.pool.trials))
+  claim if has_tests_apart(result, tail) { result.disagreement is not none }
 
   pool = Pool.of(tests, name)
   Idea {
