@@ -37,8 +37,8 @@
   is as far as the arithmetic is tested.
 - Tests, and the ideas within them, appear in the order that the file first names them.
 - An idea that only one test tried still gets a diamond, which counts as a comparison.
-- Disagreement is looked for between tests, and not between variants in one test. Its threshold
-  doesn't follow `--confidence`. The idea's verdict then says "on average".
+- Disagreement is looked for between tests, and not between variants in one test. The threshold
+  for Cochran's Q doesn't follow `--confidence`. An idea with a note is judged "on average".
 - The pooled row shows no click rates, since its advantage is a weighted average of the tests' own,
   and can differ from what the totals suggest.
 - An interval more than three times as wide as the median may run off the scale, with an arrow. A

@@ -28,6 +28,7 @@ and one or more variants, each tagged with the idea that it tries. Clicks count 
   Those allow for one more click where it would weigh most, as Fay and Feuer's do. A test's variants
   with the same idea are merged first, so their control counts once.
 - **Tests disagree** when Cochran's Q has p below 0.05. That p is approximate when clicks are few.
+  They also disagree when one test's adjusted interval lies wholly above another's.
 
 ## What's proved, and what isn't
 The proofs about the results start from the tests as they were read, and stop before the drawing.
@@ -48,6 +49,8 @@ Proved:
   always clears this floor is only tested.
 - If neither group had a click, the bar reaches to both sides of zero. Each end leaves room for one
   click in one more than its group's size, to within a billionth of a point.
+- If one test's adjusted interval for an idea lies wholly above another's, the idea gets a note.
+  That's with each test's variants of the idea merged, as they are for the diamond.
 - Once a test's rows have been gathered, one becomes its control and every other one a variant, or
   else the file is refused.
 
@@ -61,7 +64,7 @@ Only tested:
   show that false winners are no commoner than promised, for the group sizes that were tried.
 - That a test with no clicks gets an interval wide enough for all the rates that could give none.
 - Reading the file's cells, gathering its rows into tests, and which files are refused.
-- Finding disagreement, with cases just on each side of p = 0.05.
+- Cochran's Q, with cases just on each side of p = 0.05, and which two tests a note names.
 - The summary and the footnotes, and that a chart is saved whole, even in a crash.
 - The drawing, with each verdict's color, the headings of the columns and of the plot's two sides,
   and the line at zero. A script reads a chart of 5,000 variants back, and checks that each appears

@@ -60,16 +60,6 @@ spec fn has_intervals_at(idea: Idea, tail: Tail) -> Bool {
     and every row in idea.comparisons { has_own_interval(row, tail) }
 }
 
-// One test's interval lies wholly above another's.
-spec fn has_tests_apart(idea: Idea, tail: Tail) -> Bool {
-  any upper in idea.pool.trials {
-    any lower in idea.pool.trials {
-      intervals.compare(upper.variants, upper.control, tail).low
-        > intervals.compare(lower.variants, lower.control, tail).high
-    }
-  }
-}
-
 pub fn analyze(tests: [Test], confidence: Confidence) -> Analysis {
   require not tests.is_empty()
 
@@ -106,12 +96,15 @@ pub fn analyze(tests: [Test], confidence: Confidence) -> Analysis {
   // An idea's diamond and its note come from its own trials.
   claim every idea in result.ideas {
     pooling.are_trials_of(idea.pool.trials, idea.name, tests)
-      and identical(idea.disagreement, disagreement.find(idea.pool.trials))
+      and identical(
+        idea.disagreement,
+        disagreement.find(idea.pool.trials, adjusted_tail(confidence, result.interval_count)),
+      )
   }
 
   // Two tests that contradict each other always get a note, whatever the idea's other tests say.
   claim every idea in result.ideas {
-    if has_tests_apart(idea, adjusted_tail(confidence, result.interval_count)) {
+    if disagreement.are_apart(idea.pool.trials, adjusted_tail(confidence, result.interval_count)) {
       idea.disagreement is not none
     }
   }
@@ -174,15 +167,15 @@ fn analyze_idea(name: Str, tests: [Test], tail: Tail) -> Idea {
   claim pooling.is_sum_of_controls(result.pool.control, pooling.tests_of(name, tests))
   claim pooling.are_trials_of(result.pool.trials, name, tests)
   claim has_intervals_at(result, tail)
-  claim identical(result.disagreement, disagreement.find(result.pool.trials))
-  claim if has_tests_apart(result, tail) { result.disagreement is not none }
+  claim identical(result.disagreement, disagreement.find(result.pool.trials, tail))
+  claim if disagreement.are_apart(result.pool.trials, tail) { result.disagreement is not none }
 
   pool = Pool.of(tests, name)
   Idea {
     name,
     comparisons: compare_variants(name, tests, tail),
     interval: pool.difference(tail).interval(),
-    disagreement: disagreement.find(pool.trials),
+    disagreement: disagreement.find(pool.trials, tail),
     pool,
   }
 }

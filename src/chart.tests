@@ -226,4 +226,5 @@ test "a winner in one test and a loser in another get a note, among many small t
   chart = chart_of([up, down] + List.filled(14, small))
   expect chart.count(">Winner<") == 1 and chart.count(">Worse<") == 1
   expect rows(chart, "disagreement").size == 1
+  expect chart.contains("(their intervals don&#39;t overlap): +3.60 in “Up”, but −3.60 in “Down”.")
 }

@@ -1,6 +1,6 @@
 // Finds out whether an idea's tests differ by more than chance would explain.
 import math
-import ./intervals { Difference, Points, Sample }
+import ./intervals { Difference, Interval, Points, Sample, Tail }
 import ./numerics
 import ./pooling { Trial }
 
@@ -12,11 +12,46 @@ const errors_per_margin = 1.959964
 
 pub data Extreme { test_name: Text, estimate: Points }
 
+// The trials are spread too widely as a whole, or there's a gap between two of their intervals.
+pub type Evidence = spread(p_value: F64) | gap
+
 // The extremes are the tests that pull hardest each way, and not merely the noisiest.
-pub data Disagreement { p_value: F64, worst: Extreme, best: Extreme }
+pub data Disagreement { evidence: Evidence, worst: Extreme, best: Extreme }
+
+// One trial's interval lies wholly above another's.
+pub spec fn are_apart(trials: [Trial], tail: Tail) -> Bool {
+  any upper in trials {
+    any lower in trials {
+      intervals.compare(upper.variants, upper.control, tail).low
+        > intervals.compare(lower.variants, lower.control, tail).high
+    }
+  }
+}
+
+pub fn find(trials: [Trial], tail: Tail) -> Disagreement? {
+  claim if are_apart(trials, tail) { result is not none }
+
+  find_spread(trials) else find_gap(trials, tail)
+}
+
+// Many small tests can drown two clear ones in Cochran's Q, but they can't close a gap.
+fn find_gap(trials: [Trial], tail: Tail) -> Disagreement? {
+  claim (result is not none) == are_apart(trials, tail)
+
+  bars = trials.map(trial => intervals.compare(trial.variants, trial.control, tail))
+  worst = try bars.find_min_by(bar => bar.high)
+  best = try bars.find_max_by(bar => bar.low)
+  if bars[best].low <= bars[worst].high { return none }
+
+  Disagreement {
+    evidence: :gap,
+    worst: Extreme.of(trials[worst], bars[worst]),
+    best: Extreme.of(trials[best], bars[best]),
+  }
+}
 
 // Cochran's Q test, around the one common difference that fits the trials best.
-pub fn find(trials: [Trial]) -> Disagreement? {
+fn find_spread(trials: [Trial]) -> Disagreement? {
   if trials.size < 2 { return none }
 
   differences = trials.map(trial => {
@@ -31,14 +66,14 @@ pub fn find(trials: [Trial]) -> Disagreement? {
   worst = scores.find_min_by(each_score => each_score) else panic("there are two trials or more")
   best = scores.find_max_by(each_score => each_score) else panic("there are two trials or more")
   Disagreement {
-    p_value,
-    worst: Extreme.of(trials[worst], differences[worst]),
-    best: Extreme.of(trials[best], differences[best]),
+    evidence: :spread(p_value),
+    worst: Extreme.of(trials[worst], differences[worst].interval()),
+    best: Extreme.of(trials[best], differences[best].interval()),
   }
 }
 
-fn Extreme.of(trial: Trial, difference: Difference) -> Extreme {
-  Extreme { test_name: trial.test_name, estimate: difference.interval().estimate }
+fn Extreme.of(trial: Trial, interval: Interval) -> Extreme {
+  Extreme { test_name: trial.test_name, estimate: interval.estimate }
 }
 
 // The common difference with the least sum of squared scores, which is where that sum's slope is 0.

@@ -70,8 +70,13 @@ fn how_many(count: Int, singular: Str, plural: Str) -> Text {
 }
 
 pub fn disagreement_note(found: Disagreement) -> Text {
-  chance = if found.p_value < 0.001 { "p < 0.001" } else { "p = {found.p_value.to_fixed(3)}" }
-  "These tests disagree by more than chance would explain ({chance}):"
+  evidence = match found.evidence {
+    :spread(p_value) if p_value < 0.001 => "p < 0.001"
+    :spread(p_value) => "p = {p_value.to_fixed(3)}"
+    :gap => "their intervals don't overlap"
+  }
+
+  "These tests disagree by more than chance would explain ({evidence}):"
     + " {signed(found.best.estimate)} in “{found.best.test_name}”,"
     + " but {signed(found.worst.estimate)} in “{found.worst.test_name}”."
     + " The diamond is only their average, so look for what set them apart."
