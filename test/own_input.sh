@@ -1,0 +1,11 @@
+#!/bin/sh
+# The chart never replaces the file that it's read from. A fake machine can't redirect its input.
+set -eu
+printf 'test,idea,subject,recipients,clicks\nMay,control,A,100,3\nMay,Q,B,100,6\n' > original.csv
+cp original.csv in.csv
+
+status=0
+"$PROGRAM" - -o in.csv < in.csv 2> error.txt || status=$?
+cmp original.csv in.csv
+test "$status" = 1
+grep -q "would overwrite the file that it's made from" error.txt
