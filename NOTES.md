@@ -44,4 +44,5 @@
 - An interval more than three times as wide as the median may run off the scale, with an arrow. A
   dot that's off the scale isn't drawn. The table always has the whole interval.
 - Text that's too long for its column is cut short, and a tooltip has all of it.
-- The chart is saved whole or not at all, and never over the file that's named as its input.
+- The chart is saved whole or not at all, and never over its input, whether that's named or given
+  with `<`. A pipe hides its source, so `cat in.csv | subject-lines - -o in.csv` can't be caught.

@@ -22,16 +22,28 @@ Options is cli.Cli {
   title as "--title TEXT"
 }
 
-fn run(options: Options) {
-  input_path = options.file.path()
-  out_path = options.out?.path()
-  if input_path is some(input) and out_path is some(out) and io.is_same_file(input, out) {
+// Reads the file, or else standard input, unless that's where the chart is to be saved.
+fn read_input(path: Path?, out_path: Path?) -> List<u8> {
+  if path is none and io.open_stdin() is some(redirected) {
+    refuse_overwriting(redirected.stat(), out_path)
+    return redirected.read_all()
+  }
+
+  if path is some(named) and io.stat(named) is some(input) { refuse_overwriting(input, out_path) }
+  io.reader_or_stdin(path).read_all()
+}
+
+fn refuse_overwriting(input: io.Stat, out_path: Path?) {
+  if out_path is some(path) and io.stat(path) is some(out) and out.is_same_file(input) {
     fail experiments.InputError {
       message: "the chart would overwrite the file that it's made from",
     }
   }
+}
 
-  bytes = io.reader_or_stdin(input_path).read_all()
+fn run(options: Options) {
+  out_path = options.out?.path()
+  bytes = read_input(options.file.path(), out_path)
   text = bytes.utf8()
     else fail experiments.InputError { message: "the file isn't UTF-8; export it as \"CSV UTF-8\"" }
 

@@ -9,3 +9,8 @@ status=0
 cmp original.csv in.csv
 test "$status" = 1
 grep -q "would overwrite the file that it's made from" error.txt
+
+# Any other file is replaced, by the chart that the named input gives.
+echo old > chart.svg
+"$PROGRAM" - -o chart.svg < in.csv
+"$PROGRAM" in.csv | cmp - chart.svg
