@@ -140,3 +140,11 @@ test "damaged input is read or refused, without a crash" (position: u8, new_char
 
   expect not refusal(damaged).is_empty()
 }
+
+test "a no-break space doesn't split an idea in two, or hide a row that was pasted twice" {
+  rows = header + "May,control,News,100,3\nMay,Ask a question,Get set?,100,9\n"
+  expect parse(rows + "May,Ask a\u{a0}question,Ready?,100,8")[0].variants.map(row => row.idea)
+    == ["Ask a question", "Ask a question"]
+  expect refusal(rows + "May,Ask a question,Get\u{a0}set?,100,9")
+    == `line 4: test "May" already has the subject "Get set?"`
+}
