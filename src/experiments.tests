@@ -148,3 +148,47 @@ test "a no-break space doesn't split an idea in two, or hide a row that was past
   expect refusal(rows + "May,Ask a question,Get\u{a0}set?,100,9")
     == `line 4: test "May" already has the subject "Get set?"`
 }
+
+// Ways to type the same words that nobody could tell apart on the chart.
+table Gap  | text: Str {
+  space    | " "
+  tab      | "\t"
+  no_break | "\u{a0}"
+  narrow   | "\u{202f}"
+  wide     | "\u{3000}"
+  several  | " \u{200b}\u{2009} "
+}
+
+table Hidden  | text: Str {
+  nothing     | ""
+  zero_width  | "\u{200b}"
+  soft_hyphen | "\u{ad}"
+  direction   | "\u{200e}"
+  byte_order  | "\u{feff}"
+}
+
+data Typing { gap: Gap, hidden: Hidden, is_accent_separate: Bool }
+
+fn Typing.cell(self, first_word: Str) -> Text {
+  accented = if @is_accent_separate { "e\u{301}" } else { "é" }
+  "{first_word}{@hidden.text}{@gap.text}caf{@hidden.text}{accented}{@gap.text}{@hidden.text}"
+}
+
+fn Typing.row(self, subject: Str) -> Text {
+  "{@cell("May")},{@cell("Idea")},{@cell(subject)},100{@hidden.text},9{@gap.text}\n"
+}
+
+test "rows that look the same are read the same" (first: Typing, second: Typing) {
+  plain = Typing { gap: :space, hidden: :nothing, is_accent_separate: false }
+  start = header + "May café,control,News,100,3\n"
+  expect parse(start + first.row("One") + second.row("Two"))
+    == parse(start + plain.row("One") + plain.row("Two"))
+  expect refusal(start + first.row("One") + second.row("One"))
+    == `line 4: test "May café" already has the subject "One café"`
+}
+
+test "the hidden characters that shape an emoji or a word are kept" {
+  subject = each("👩\u{200d}🌾", "❤\u{fe0f}", "🏴\u{e0067}\u{e0062}\u{e007f}", "می\u{200c}روم")
+  tests = parse("{header}May,control,News,100,3\nMay,Emoji,{subject},100,9")
+  expect tests[0].variants[0].group.subject == subject
+}
