@@ -28,7 +28,8 @@
 - Columns may be in any order, and other columns and empty rows are ignored. Cells may also be
   separated by semicolons, tabs or bars. The file has to be UTF-8.
 - Names of columns, tests and ideas ignore case, and the first spelling is shown. In any cell, a run
-  of spaces counts as one.
+  of spaces of any kind counts as one, and it doesn't matter how an accent was typed. Invisible
+  characters are dropped, unless they're part of a letter or an emoji.
 - A variant has one idea. The same subject twice in a test is refused, since it's probably a row
   that was pasted twice. Subjects that differ in case are different.
 - Variants that share a control belong to one test. Controls in different tests are taken to be

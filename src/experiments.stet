@@ -39,7 +39,7 @@ pub fn parse(text: Str) -> List<Test> {
 
 fn read_rows(text: Str) -> List<Row> {
   var reader = csv.named_reader(text, csv.guess_separator(text))
-  reader.rename_columns(name => unicode.name_key(name))
+  reader.rename_columns(name => unicode.name_key(tidy(name)))
   if columns.first_where(column => not reader.names.has(column)) is some(missing) {
     fail InputError {
       message: "there's no {missing} column; the first line must name {columns.join(", ")}",
@@ -48,7 +48,7 @@ fn read_rows(text: Str) -> List<Row> {
 
   var rows = List<Row>(), test_names = Spellings {}, ideas = Spellings {}, total_recipients = 0
   while reader.next() {
-    if reader.row.all(cell => cell.is_blank()) { continue }
+    if reader.row.all(cell => tidy(cell).is_empty()) { continue }
     test_name = test_names.first_used(read_text(reader, "test"))
     idea = ideas.first_used(read_text(reader, "idea"))
     subject = read_text(reader, "subject")
@@ -67,10 +67,19 @@ fn Spellings.first_used(edit self, name: Str) -> Text {
   @by_key.get_or_insert(unicode.name_key(name), name)
 }
 
-// Runs of spaces become one, since names that look the same on the chart should be the same.
+// Cells that look the same on the chart should be the same. So runs of spaces become one, accents
+// take one form, and invisible characters go, unless they're part of a letter or an emoji.
+fn tidy(cell: Str) -> Text {
+  visible = unicode.graphemes(cell).filter(grapheme => {
+    not grapheme.chars.all(char => unicode.is_default_ignorable(char))
+  })
+
+  unicode.words(unicode.nfc(visible.join(""))).join(" ")
+}
+
 fn read_text(reader: csv.Reader, column: Str) -> Text {
   cell = reader.get(column) else panic("the header was checked for every column")
-  text = unicode.trim(cell).words().list().join(" ")
+  text = tidy(cell)
   if text.is_empty() {
     hint = if column == "idea" { "; a control group's is \"{control_tag}\"" } else { "" }
     fail error_on(reader.line, "the {column} cell is blank{hint}")
