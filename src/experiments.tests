@@ -192,3 +192,15 @@ test "the hidden characters that shape an emoji or a word are kept" {
   tests = parse("{header}May,control,News,100,3\nMay,Emoji,{subject},100,9")
   expect tests[0].variants[0].group.subject == subject
 }
+
+const one_test = "May,control,News,110,5\nMay,Question,Ready?,100,9\n"
+
+test "other columns may share a name" {
+  wider = "test,idea,subject,recipients,clicks,%,%\n" + one_test.replace("\n", ",1,2\n")
+  expect refusal(wider) == "accepted"
+}
+
+test "an empty row needn't have as many cells as the header, or come after it" {
+  text = each(header + one_test + " \n", header + ",,\n" + one_test, ",,,,\n" + header + one_test)
+  expect refusal(text) == "accepted"
+}
