@@ -204,3 +204,49 @@ test "an empty row needn't have as many cells as the header, or come after it" {
   text = each(header + one_test + " \n", header + ",,\n" + one_test, ",,,,\n" + header + one_test)
   expect refusal(text) == "accepted"
 }
+
+table Separator | text: Str {
+  comma         | ","
+  semicolon     | ";"
+  tab           | "\t"
+  bar           | "|"
+}
+
+table Extra | heading: Str {
+  unnamed   | ""
+  notes     | "Notes"
+  lower     | "notes"
+  percent   | "%"
+}
+
+type Few = Int where 0 <= it <= 7
+
+// An empty row goes before one of the three lines, or after them all.
+data EmptyRow { place: Few, separators: Few, has_spaces: Bool }
+
+test "other columns and empty rows change nothing, wherever they are" (
+  separator: Separator,
+  extras: List<(Few, Extra)>,
+  empty_rows: List<EmptyRow>,
+) {
+  var rows: List<List<Text>> =
+    (header + one_test).lines().map(line => line.split(',').map(cell => "{cell}"))
+  for (place, extra) in extras {
+    for at, edit row in rows {
+      row.insert(place % (row.size + 1), if at == 0 { extra.heading } else { "7" })
+    }
+  }
+
+  var lines = rows.map(row => row.join(separator.text)) + [""]
+  for empty in empty_rows {
+    cells = List.filled(empty.separators + 1, if empty.has_spaces { " " } else { "" })
+    lines[empty.place % 4].insert(0, "{cells.join(separator.text)}\n")
+  }
+
+  expect parse(lines.join("\n")) == parse(header + one_test)
+}
+
+test "a column that's needed can't appear twice" {
+  text = "test,idea,subject,recipients,clicks,Clicks\n" + one_test.replace("\n", ",1\n")
+  expect refusal(text) == "line 1: two columns have the same name"
+}
