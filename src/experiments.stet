@@ -22,6 +22,9 @@ const columns: List<Text> = ["test", "idea", "subject", "recipients", "clicks"]
 // What a control group has in place of an idea.
 const control_tag = "control"
 
+// All that an empty row can hold, whichever separator the file has.
+const padding = ascii_set(",;\t| ")
+
 data Row { line: Int, test_name: Text, idea: Text, group: Group }
 
 // Returns the tests in the order that the file first names them.
@@ -37,24 +40,69 @@ pub fn parse(text: Str) -> List<Test> {
   rows_by_test.map((name, test_rows) => assemble_test(name, test_rows))
 }
 
-fn read_rows(text: Str) -> List<Row> {
-  var reader = csv.named_reader(text, csv.guess_separator(text))
-  reader.rename_columns(name => unicode.name_key(tidy(name)))
-  if columns.first_where(column => not reader.names.has(column)) is some(missing) {
-    fail InputError {
-      message: "there's no {missing} column; the first line must name {columns.join(", ")}",
+// The file's rows that aren't empty. csv's named reader won't do, since it refuses empty rows of
+// the wrong width, and repeated names among the columns that are ignored.
+type Sheet { reader: csv.Reader, headings: List<Text> }
+
+fn Sheet.open(text: Str) -> Sheet {
+  var reader = csv.reader(text, guess_separator(text)), headings = List<Text>()
+  if next_filled_row(edit reader) {
+    headings = reader.row.map(heading => unicode.name_key(tidy(heading)))
+  }
+
+  for column in columns {
+    match headings.count(heading => heading == column) {
+      0 => fail InputError {
+        message: "there's no {column} column; the first line must name {columns.join(", ")}",
+      }
+      1 => {}
+      else => fail error_on(reader.line, "two columns have the same name")
     }
   }
 
-  var rows = List<Row>(), test_names = Spellings {}, ideas = Spellings {}, total_recipients = 0
+  Sheet { reader, headings }
+}
+
+// Empty rows are left out, since they would mislead the guess.
+fn guess_separator(text: Str) -> csv.Separator {
+  filled = text.lines().filter(line => not tidy(line).trim_chars(padding).is_empty())
+  csv.guess_separator(filled.join("\n"))
+}
+
+fn next_filled_row(edit reader: csv.Reader) -> Bool {
   while reader.next() {
-    if reader.row.all(cell => tidy(cell).is_empty()) { continue }
-    test_name = test_names.first_used(read_text(reader, "test"))
-    idea = ideas.first_used(read_text(reader, "idea"))
-    subject = read_text(reader, "subject")
-    counts = read_counts(reader, max_recipients - total_recipients)
+    if reader.row.any(cell => not tidy(cell).is_empty()) { return true }
+  }
+
+  false
+}
+
+fn Sheet.next(edit self) -> Bool {
+  if not next_filled_row(edit @reader) { return false }
+  if @reader.row.size != @headings.size {
+    fail error_on(@line(), "a row has a different number of cells than the header")
+  }
+
+  true
+}
+
+fn Sheet.line(self) -> Int { @reader.line }
+
+fn Sheet.cell(self, column: Str) -> Text {
+  at = @headings.find(column) else panic("the header was checked for every column")
+  tidy(@reader.row[at])
+}
+
+fn read_rows(text: Str) -> List<Row> {
+  var sheet = Sheet.open(text)
+  var rows = List<Row>(), test_names = Spellings {}, ideas = Spellings {}, total_recipients = 0
+  while sheet.next() {
+    test_name = test_names.first_used(read_text(sheet, "test"))
+    idea = ideas.first_used(read_text(sheet, "idea"))
+    subject = read_text(sheet, "subject")
+    counts = read_counts(sheet, max_recipients - total_recipients)
     total_recipients += counts.recipients
-    rows.push(Row { line: reader.line, test_name, idea, group: Group { subject, counts } })
+    rows.push(Row { line: sheet.line(), test_name, idea, group: Group { subject, counts } })
   }
 
   rows
@@ -77,40 +125,39 @@ fn tidy(cell: Str) -> Text {
   unicode.words(unicode.nfc(visible.join(""))).join(" ")
 }
 
-fn read_text(reader: csv.Reader, column: Str) -> Text {
-  cell = reader.get(column) else panic("the header was checked for every column")
-  text = tidy(cell)
+fn read_text(sheet: Sheet, column: Str) -> Text {
+  text = sheet.cell(column)
   if text.is_empty() {
     hint = if column == "idea" { "; a control group's is \"{control_tag}\"" } else { "" }
-    fail error_on(reader.line, "the {column} cell is blank{hint}")
+    fail error_on(sheet.line(), "the {column} cell is blank{hint}")
   }
 
   text
 }
 
-fn read_number(reader: csv.Reader, column: Str) -> Int {
-  cell = read_text(reader, column)
+fn read_number(sheet: Sheet, column: Str) -> Int {
+  cell = read_text(sheet, column)
   number = cell.to_int()
-    else fail error_on(reader.line, "{column} must be a whole number such as 1200, not \"{cell}\"")
+    else fail error_on(sheet.line(), "{column} must be a whole number such as 1200, not \"{cell}\"")
 
-  if number < 0 { fail error_on(reader.line, "{column} can't be negative") }
+  if number < 0 { fail error_on(sheet.line(), "{column} can't be negative") }
   number
 }
 
 // The limit is on the whole file's recipients, so that any total of its groups is a valid count.
-fn read_counts(reader: csv.Reader, recipients_left: Int) -> Counts {
-  recipients = read_number(reader, "recipients")
-  clicks = read_number(reader, "clicks")
+fn read_counts(sheet: Sheet, recipients_left: Int) -> Counts {
+  recipients = read_number(sheet, "recipients")
+  clicks = read_number(sheet, "clicks")
   if recipients == 0 {
-    fail error_on(reader.line, "a group needs at least one recipient")
+    fail error_on(sheet.line(), "a group needs at least one recipient")
   }
 
   if recipients > recipients_left {
-    fail error_on(reader.line, "the file has more than {max_recipients.with_commas()} recipients")
+    fail error_on(sheet.line(), "the file has more than {max_recipients.with_commas()} recipients")
   }
 
   if clicks > recipients {
-    fail error_on(reader.line, "there are more clicks than recipients; count each person once")
+    fail error_on(sheet.line(), "there are more clicks than recipients; count each person once")
   }
 
   Counts { clicks, recipients }
