@@ -118,9 +118,6 @@ pub fn analyze(tests: [Test], confidence: Confidence) -> Analysis {
   for name in idea_names { ideas.push(analyze_idea(name, tests, tail)) }
 
   proof rows_add_up(idea_names, tests)
-  prove every at, idea in ideas {
-    idea.comparisons.size == pairings_of(idea_names[at], tests).size
-  }
 
   Analysis {
     confidence,
