@@ -7,6 +7,23 @@
 - **Should a diamond predict the next newsletter?** It doesn't. It's the average over the tests that
   were run, and a note warns when they disagree. A random-effects model would predict, but it can't
   estimate the spread between tests from the handful that an idea has.
+- **Should a control that's copied into two tests be refused?** It's taken for two groups, since two
+  real sends can match. So if the team gives each variant its own test name, and repeats the control
+  under each, that control counts twice. Two variants at 46 / 1,000 against one control at
+  30 / 1,000 then get "Helps" in place of "Unclear". The alternative is to refuse controls whose
+  subject and counts all match.
+- **Should every dot be drawn, whatever that does to the scale?** The spec asks for a dot for each
+  difference, but one that's off the scale is left out, as for "New members" in the example.
+  Stretching the scale would let one tiny test squash all the other bars.
+- **Should variants that disagree within one test get a note?** They don't, as the spec speaks of
+  tests. So an idea can have a Winner and a Worse in one test, and an "Unclear" diamond with no note.
+- **Is Newcombe's method close enough for a group of a few dozen or fewer?** Against a large group
+  with a very different rate, it can be too narrow. With 14 people at 0.4% and 3,067 at 16%, a bar
+  that's allowed to miss 0.06% of the time misses 0.7%. No such case was found to break rule 2.
+  Melded intervals would be safer, but they're slower, and would change every bar.
+- **Should a line break inside a cell be refused?** It's read as a space, since spreadsheets allow
+  it. But in a file that's typed by hand, one subject that starts with a stray `"` and a later one
+  that ends with one make a single cell, and the rows between them are lost in it.
 
 ## Rules that must always hold
 1. A variant is called a winner only when its adjusted interval lies wholly above zero.
@@ -25,8 +42,9 @@
   lower end is at least +0.01.
 - Winners and ideas that help are green, those that do worse are red, and unclear ones are gray.
 - The confidence is at least 50 and below 100, so that 0.95 isn't taken for 0.95%.
-- Columns may be in any order, and other columns and empty rows are ignored. Cells may also be
-  separated by semicolons, tabs or bars. The file has to be UTF-8.
+- Columns may be in any order, and other columns and empty rows are ignored. Each of the five
+  columns appears once. Cells may also be separated by semicolons, tabs or bars. The file has to be
+  UTF-8.
 - Names of columns, tests and ideas ignore case, and the first spelling is shown. In any cell, a run
   of spaces of any kind counts as one, and it doesn't matter how an accent was typed. Invisible
   characters are dropped, unless they're part of a letter or an emoji.

@@ -22,7 +22,8 @@ and one or more variants, each tagged with the idea that it tries. Clicks count 
 
 ## The statistics
 - **A bar** joins the two click rates' exact (Clopper-Pearson) limits by Newcombe's square-and-add
-  method. It errs on the wide side, and has real width even with no clicks.
+  method. It has real width even with no clicks. It usually errs on the wide side, but can be too
+  narrow when a tiny group is set against a large one whose rate is very different.
 - **Multiple comparisons** are allowed for by Bonferroni's method, over all the bars and diamonds.
 - **A diamond** is the Mantel-Haenszel average of the tests' differences, with Korn-Graubard limits.
   Those allow for one more click where it would weigh most, as Fay and Feuer's do. A test's variants
@@ -36,7 +37,8 @@ The proofs about the results start from the tests as they were read, and stop be
 Proved:
 - Given its interval, a variant gets the word "Winner" exactly when that lies wholly above zero, and
   "Worse" exactly when it lies wholly below. The same goes for an idea's "Helps" and "Hurts".
-- A winning variant had a higher click rate than its control, and a worse one had a lower rate.
+- A winning variant had a higher click rate than its control, and a worse one had a lower rate. That
+  an idea's verdict points the same way as its tests is only tested.
 - Each idea that was tried has one section. That has one row for each of the idea's variants, with
   its own test's name and control, and no other rows.
 - An idea's totals, and the list of tests that its diamond and its note are worked out from, have
@@ -62,10 +64,13 @@ Checked on every run, where a failure would stop the command with no chart:
 Only tested:
 - The limits and the pooled average, against separately computed values. Exact sums and simulations
   show that false winners are no commoner than promised, for the group sizes that were tried.
-- That a test with no clicks gets an interval wide enough for all the rates that could give none.
+- That a test with no clicks gets an interval wide enough for all the rates that could give none,
+  and that a diamond with no clicks leaves that room for any one of its groups.
 - Reading the file's cells, gathering its rows into tests, and which files are refused.
-- Cochran's Q, with cases just on each side of p = 0.05, and which two tests a note names.
-- The summary and the footnotes, and that a chart is saved whole, even in a crash.
+- Cochran's Q, with cases just on each side of p = 0.05. So it's only tested that tests which agree
+  seldom get a note, and that a note names the right two.
+- The summary and the footnotes, and that a chart is saved whole, even in a crash, and not over its
+  input.
 - The drawing, with each verdict's color, the headings of the columns and of the plot's two sides,
   and the line at zero. A script reads a chart of 5,000 variants back, and checks that each appears
   once, with its counts, verdict and color, and that each mark is on its row at the printed numbers.
