@@ -77,3 +77,66 @@ test "the chart is saved whole or not at all" with scenarios {
     check_all_or_nothing("in.csv -o chart.svg")
   })
 }
+
+const one_send_as_two_tests = """
+  Apr7-A,control,Slug guide,1000,30
+  Apr7-A,Question,Got slugs?,1000,46
+  Apr7-B,control,Slug guide,1000,30
+  Apr7-B,Question,Who ate it?,1000,46
+  """
+
+// The chart of a file that has to be accepted.
+fn saved_chart(text: Str) -> Text {
+  write_file("tests.csv", text)
+  expect run_command("tests.csv -o chart.svg") == CommandResult {}
+  read_file("chart.svg") else panic("the chart should have been saved")
+}
+
+fn has_texts(chart: Str, texts: [Str]) -> Bool { texts.all(text => chart.contains(">{text}<")) }
+
+test "a control that's copied under two tests of one idea is refused" with scenarios {
+  with_tool(() => {
+    write_file("tests.csv", header + one_send_as_two_tests)
+    expect run_command("tests.csv") == refused(
+      1,
+      `line 4: tests "Apr7-A" and "Apr7-B" have an idea in common, and controls with the same`
+        + " subject, recipients and clicks; if that was one send, use one test name and one control"
+        + " row, or else give the controls different subjects, such as by adding the date",
+    )
+  })
+}
+
+test "one send under one test name counts its control once" with scenarios {
+  with_tool(() => {
+    chart = saved_chart(
+      header + """
+        Apr7,control,Slug guide,1000,30
+        Apr7,Question,Got slugs?,1000,46
+        Apr7,Question,Who ate it?,1000,46
+        """
+    )
+    expect has_texts(chart, ["92 / 2,000", "30 / 1,000", "−0.28 to +3.29"])
+    expect chart.count(">Unclear<") == 3 and not has_texts(chart, ["60 / 2,000"])
+  })
+}
+
+test "matching controls are charted if their tests have no idea in common" with scenarios {
+  with_tool(() => {
+    rows = one_send_as_two_tests.replace("Question,Who ate it?", "Number,5 slug traps")
+    expect saved_chart(header + rows).count(">1 variant in 1 test<") == 2
+  })
+}
+
+test "controls with different subjects are different groups" with scenarios {
+  with_tool(() => {
+    chart = saved_chart(
+      header + """
+        Apr 7,control,Your digest (Apr 7),1000,30
+        Apr 7,Question,Got slugs?,1000,46
+        Apr 14,control,Your digest (Apr 14),1000,30
+        Apr 14,Question,Who ate it?,1000,46
+        """
+    )
+    expect has_texts(chart, ["60 / 2,000", "+0.12 to +3.11", "Helps"])
+  })
+}
