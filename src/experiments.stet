@@ -27,8 +27,22 @@ const padding = ascii_set(",;\t| ")
 
 data Row { line: Int, test_name: Text, idea: Text, group: Group }
 
+// Pooling an idea that both tests tried would count what may be one group twice.
+spec fn would_pool_one_control(first: Test, second: Test) -> Bool {
+  first.control == second.control
+    and first.variants.any(one => second.variants.any(other => one.idea == other.idea))
+}
+
+pub spec fn has_copied_control(tests: [Test]) -> Bool {
+  any later in 0..tests.size {
+    any earlier in 0..later { would_pool_one_control(tests[earlier], tests[later]) }
+  }
+}
+
 // Returns the tests in the order that the file first names them.
 pub fn parse(text: Str) -> List<Test> {
+  claim if succeeds { not has_copied_control(result) }
+
   rows = read_rows(text) catch csv.ParseError(e) { fail error_on(e.line, "{e.kind.message()}") }
   if rows.is_empty() {
     fail InputError { message: "there are no tests under the header" }
