@@ -7,11 +7,6 @@
 - **Should a diamond predict the next newsletter?** It doesn't. It's the average over the tests that
   were run, and a note warns when they disagree. A random-effects model would predict, but it can't
   estimate the spread between tests from the handful that an idea has.
-- **Should a control that's copied into two tests be refused?** It's taken for two groups, since two
-  real sends can match. So if the team gives each variant its own test name, and repeats the control
-  under each, that control counts twice. Two variants at 46 / 1,000 against one control at
-  30 / 1,000 then get "Helps" in place of "Unclear". The alternative is to refuse controls whose
-  subject and counts all match.
 - **Should every dot be drawn, whatever that does to the scale?** The spec asks for a dot for each
   difference, but one that's off the scale is left out, as for "New members" in the example.
   Stretching the scale would let one tiny test squash all the other bars.
@@ -29,7 +24,8 @@
 1. A variant is called a winner only when its adjusted interval lies wholly above zero.
 2. If no subject line makes any difference, a chart at 95% confidence crowns something at most one
    time in twenty, however many tests it has.
-3. A control group that several variants share is counted once in pooled totals.
+3. A control group that several variants share is counted once in pooled totals. One that's repeated
+   under several test names never counts twice in a pooled total either.
 4. A test with no clicks still gets an interval with real width.
 5. Every variant in the file is on the chart once, under its idea. A row that can't be right stops
    the command, and is never skipped or guessed at.
@@ -50,8 +46,8 @@
   characters are dropped, unless they're part of a letter or an emoji.
 - A variant has one idea. The same subject twice in a test is refused, since it's probably a row
   that was pasted twice. Subjects that differ in case are different.
-- Variants that share a control belong to one test. Controls in different tests are taken to be
-  different groups, even if their numbers match.
+- Controls' subjects are compared across tests as they are within one. Matching controls in tests
+  with no idea in common are taken to be different groups, so the footnote's emails include both.
 - Counts are whole numbers without separators. A file may have a trillion recipients in all, which
   is as far as the arithmetic is tested.
 - Tests, and the ideas within them, appear in the order that the file first names them.

@@ -20,6 +20,11 @@ and one or more variants, each tagged with the idea that it tries. Clicks count 
     Apr 7,Ask a question,What's eating your lettuce?,2000,139
     Apr 7,Create urgency,Act now before the slugs do,2000,46
 
+Variants that share a control belong under one test name. A file is refused if two tests have an
+idea in common, and controls with the same subject, recipients and clicks, since a copy would count
+twice. If they really were two sends, give the controls different subjects, such as by adding the
+date.
+
 ## The statistics
 - **A bar** joins the two click rates' exact (Clopper-Pearson) limits by Newcombe's square-and-add
   method. It has real width even with no clicks. It usually errs on the wide side, but can be too
@@ -55,6 +60,8 @@ Proved:
   That's with each test's variants of the idea merged, as they are for the diamond.
 - Once a test's rows have been gathered, one becomes its control and every other one a variant, or
   else the file is refused.
+- In a file that's accepted, no idea's total has two controls with the same subject, recipients and
+  clicks. The check for copies finds one only when two tests of one idea have such controls.
 
 Checked on every run, where a failure would stop the command with no chart:
 - The series behind the exact limits converges, and a rounded estimate lies inside its interval.

@@ -86,13 +86,6 @@ pub fn analyze(tests: [Test], confidence: Confidence) -> Analysis {
     pooling.is_sum_of_controls(idea.pool.control, pooling.tests_of(idea.name, tests))
   }
 
-  // In a file that was accepted, no two of the controls in an idea's total are the same.
-  claim if not experiments.has_copied_control(tests) {
-    every idea in result.ideas {
-      pooling.tests_of(idea.name, tests).all_distinct(test => test.control)
-    }
-  }
-
   // The adjustment counts every bar and diamond, and every one of them gets it.
   claim result.confidence == confidence
   claim result.interval_count == result.ideas.sum(idea => idea.comparisons.size + 1)

@@ -51,7 +51,52 @@ pub fn parse(text: Str) -> List<Test> {
   var rows_by_test = Map<Text, List<Row>>()
   for row in take rows { rows_by_test.get_or_insert(row.test_name, []).push(row) }
 
-  rows_by_test.map((name, test_rows) => assemble_test(name, test_rows))
+  tests = rows_by_test.map((name, test_rows) => assemble_test(name, test_rows))
+  if find_copied_control(tests) is some((first, second)) {
+    fail error_on(
+      max(control_line(rows_by_test, first), control_line(rows_by_test, second)),
+      "tests \"{first}\" and \"{second}\" have an idea in common, and controls with the same"
+        + " subject, recipients and clicks; if that was one send, use one test name and one control"
+        + " row, or else give the controls different subjects, such as by adding the date",
+    )
+  }
+
+  tests
+}
+
+// Returns the names of two tests that tried one idea against the same control.
+fn find_copied_control(tests: [Test]) -> (Text, Text)? {
+  claim (result is not none) == has_copied_control(tests)
+
+  var first_tests = Map<(Text, Group), Int>()
+  for at, test in tests {
+    invariant not has_copied_control(tests[..at])
+    invariant every done in 0..at {
+      every tried in tests[done].variants {
+        first_tests.get((tried.idea, tests[done].control)) == done
+      }
+    }
+
+    for variant in test.variants {
+      invariant every (idea, control), user in first_tests {
+        0 <= user <= at
+          and tests[user].control == control
+          and tests[user].variants.any(tried => tried.idea == idea)
+      }
+
+      first = first_tests.get_or_insert((variant.idea, test.control), at)
+      prove first == at or would_pool_one_control(tests[first], test)
+      if first != at { return (tests[first].name, test.name) }
+    }
+  }
+
+  none
+}
+
+fn control_line(rows_by_test: Map<Text, List<Row>>, test_name: Str) -> Int {
+  control = rows_by_test.get(test_name)?.first_where(row => row.is_control())
+    else panic("every test was assembled from rows with a control")
+  control.line
 }
 
 // The file's rows that aren't empty. csv's named reader won't do, since it refuses empty rows of

@@ -19,6 +19,12 @@ pub spec fn is_sum_of_controls(total: Counts, tests: [Test]) -> Bool {
     and total.clicks == tests.sum(test => test.control.counts.clicks)
 }
 
+// In a file that was accepted, the controls that an idea's total adds up are all different.
+pub proof fn pooled_controls_differ(idea: Str, tests: [Test]) {
+  require not experiments.has_copied_control(tests)
+  claim tests_of(idea, tests).all_distinct(test => test.control)
+}
+
 pub spec fn variants_of(idea: Str, test: Test) -> [Variant] {
   test.variants.filter(variant => variant.idea == idea)
 }
