@@ -140,3 +140,33 @@ test "controls with different subjects are different groups" with scenarios {
     expect has_texts(chart, ["60 / 2,000", "+0.12 to +3.11", "Helps"])
   })
 }
+
+test "two stray quotes are refused, and don't make three variants into one" with scenarios {
+  with_tool(() => {
+    rows = """
+      Apr 7,control,Slug guide,1000,30
+      Apr 7,Praise,"Best guide yet,1000,46
+      Apr 7,Question,Got slugs?,1000,41
+      Apr 7,Number,Pots up to 12",1000,70
+      """
+
+    write_file("tests.csv", header + rows)
+    expect run_command("tests.csv")
+      == refused(1, "line 3: the subject cell has a line break inside it; look for a stray quote")
+  })
+}
+
+test "a line break may end a cell, or be anywhere in another column" with scenarios {
+  with_tool(() => {
+    with_breaks = """
+      test,idea,subject,recipients,clicks,remarks
+      Apr 7,control,"Slug guide
+      ",1000,30,"Sent late.
+      It rained."
+      Apr 7,Question,Got slugs?,1000,46,
+      """
+
+    plain = header + "Apr 7,control,Slug guide,1000,30\nApr 7,Question,Got slugs?,1000,46\n"
+    expect saved_chart(with_breaks) == saved_chart(plain)
+  })
+}
