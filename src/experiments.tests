@@ -306,3 +306,61 @@ test "a copied control is reported on the later control's line, wherever its tes
 
   expect refusal(header + rows).starts_with(`line 7: tests "May" and "July" have an idea in common`)
 }
+
+table Break | text: Str {
+  lf        | "\n"
+  cr_lf     | "\r\n"
+  cr        | "\r"
+  blank     | "\n \u{200d}\n"
+}
+
+table Column | heading: Str {
+  test       | "test"
+  idea       | "idea"
+  subject    | "subject"
+  recipients | "recipients"
+  clicks     | "clicks"
+}
+
+const three_variants = header
+  + "May,control,News,100,3\nMay,Praise,Best yet,100,4\n"
+  + "May,Question,Ready?,100,5\nMay,Number,Pots up to 12,100,6\n"
+
+fn cells_of(text: Str) -> List<List<Text>> {
+  text.lines().map(line => line.split(',').map(cell => "{cell}"))
+}
+
+test "a quote that's closed on a later row is refused, whichever cells the two are in" {
+  (opening_row, closing_row) = each((1, 2), (1, 4), (2, 3), (2, 4), (3, 4))
+  (opening, closing) = (each(Column.all), each(Column.all))
+  var rows = cells_of(three_variants)
+  rows[opening_row][Int(opening)].insert(0, "\"")
+  rows[closing_row][Int(closing)].add("\"")
+
+  expect refusal(rows.map(row => row.join(",")).join(each("\n", "\r\n")))
+    == "line {opening_row + 1}: the {opening.heading} cell has a line break inside it;"
+      + " look for a stray quote"
+}
+
+// The file, with an extra first column, and the last row's cell in one column rewritten.
+fn with_last_cell(column: Column, remark: Str, rewrite: fn(Str) -> Text) -> Text {
+  var rows = cells_of(three_variants)
+  rows[4][Int(column)] = "\"{rewrite(rows[4][Int(column)])}\""
+  "Remarks,{header}" + rows[1..].map(row => "\"{remark}\",{row.join(",")}\n").join("")
+}
+
+test "a line break is refused just when it's between visible text in one of the five columns" (
+  column: Column,
+  line_break: Break,
+  gap: Gap,
+  hidden: Hidden,
+) {
+  unseen = "{gap.text}{hidden.text}"
+  padded = "{unseen}{line_break.text}{unseen}"
+  at_the_ends = with_last_cell(column, "Late{padded}again", cell => "{padded}{cell}{padded}")
+  expect parse(at_the_ends) == parse(three_variants)
+
+  // Each row takes two lines, so the last one begins on line 8.
+  expect refusal(with_last_cell(column, "Late\nagain", cell => "{cell}{padded}0"))
+    == "line 8: the {column.heading} cell has a line break inside it; look for a stray quote"
+}
