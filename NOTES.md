@@ -16,9 +16,6 @@
   with a very different rate, it can be too narrow. With 14 people at 0.4% and 3,067 at 16%, a bar
   that's allowed to miss 0.06% of the time misses 0.7%. No such case was found to break rule 2.
   Melded intervals would be safer, but they're slower, and would change every bar.
-- **Should a line break inside a cell be refused?** It's read as a space, since spreadsheets allow
-  it. But in a file that's typed by hand, one subject that starts with a stray `"` and a later one
-  that ends with one make a single cell, and the rows between them are lost in it.
 
 ## Rules that must always hold
 1. A variant is called a winner only when its adjusted interval lies wholly above zero.
@@ -44,6 +41,7 @@
 - Names of columns, tests and ideas ignore case, and the first spelling is shown. In any cell, a run
   of spaces of any kind counts as one, and it doesn't matter how an accent was typed. Invisible
   characters are dropped, unless they're part of a letter or an emoji.
+- A line break is an LF or a CR. Unicode's other separators can't end a row, so they're spaces.
 - A variant has one idea. The same subject twice in a test is refused, since it's probably a row
   that was pasted twice. Subjects that differ in case are different.
 - Controls' subjects are compared across tests as they are within one. Matching controls in tests

@@ -25,6 +25,11 @@ idea in common, and controls with the same subject, recipients and clicks, since
 twice. If they really were two sends, give the controls different subjects, such as by adding the
 date.
 
+Two stray quotes make one cell of all the rows between them. So a row is refused if a cell in any of
+the five columns has a line break with visible text on both sides. A break at a cell's start or end
+is dropped, and other columns may hold breaks. Stray quotes that leave only such breaks aren't
+caught, so two in a column of remarks can still swallow the rows between them.
+
 ## The statistics
 - **A bar** joins the two click rates' exact (Clopper-Pearson) limits by Newcombe's square-and-add
   method. It has real width even with no clicks. It usually errs on the wide side, but can be too

@@ -138,11 +138,25 @@ fn next_filled_row(edit reader: csv.Reader) -> Bool {
 
 fn Sheet.next(edit self) -> Bool {
   if not next_filled_row(edit @reader) { return false }
+
+  // Two stray quotes make one cell of all the rows between them. That can change the row's width
+  // too, so it's looked for first.
+  for at, cell in @reader.row {
+    if @headings.get(at) is some(column) and columns.has(column) and has_inner_break(cell) {
+      fail error_on(@line(), "the {column} cell has a line break inside it; look for a stray quote")
+    }
+  }
+
   if @reader.row.size != @headings.size {
     fail error_on(@line(), "a row has a different number of cells than the header")
   }
 
   true
+}
+
+fn has_inner_break(cell: Str) -> Bool {
+  inner = unicode.trim_where(cell, char => char.is_space() or unicode.is_default_ignorable(char))
+  inner.has('\n') or inner.has('\r')
 }
 
 fn Sheet.line(self) -> Int { @reader.line }
