@@ -364,3 +364,9 @@ test "a line break is refused just when it's between visible text in one of the 
   expect refusal(with_last_cell(column, "Late\nagain", cell => "{cell}{padded}0"))
     == "line 8: the {column.heading} cell has a line break inside it; look for a stray quote"
 }
+
+test "a joiner after a space doesn't hide a copied control, or spoil a number" {
+  copied = "June,control,News \u{200d},110,5\nJune,Question,Set?,100,9\n"
+  expect refusal(header + one_test + copied).contains("have an idea in common")
+  expect parse(header + one_test.replace(",9", ", \u{200d}9 \u{200d}")) == parse(header + one_test)
+}
