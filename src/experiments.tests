@@ -157,6 +157,8 @@ table Gap  | text: Str {
   narrow   | "\u{202f}"
   wide     | "\u{3000}"
   several  | " \u{200b}\u{2009} "
+  joiners  | " \u{200d}\u{a0}\u{200c}"
+  selector | " \u{fe0f}"
 }
 
 table Hidden  | text: Str {
