@@ -191,11 +191,17 @@ fn Spellings.first_used(edit self, name: Str) -> Text {
 // Cells that look the same on the chart should be the same. So runs of spaces become one, accents
 // take one form, and invisible characters go, unless they're part of a letter or an emoji.
 fn tidy(cell: Str) -> Text {
-  visible = unicode.graphemes(cell).filter(grapheme => {
+  // The spaces go first, or a joiner would count as part of the space before it.
+  words = unicode.words(cell).map(word => without_invisibles(word))
+  unicode.nfc(words.filter(word => not word.is_empty()).join(" "))
+}
+
+fn without_invisibles(word: Str) -> Text {
+  visible = unicode.graphemes(word).filter(grapheme => {
     not grapheme.chars.all(char => unicode.is_default_ignorable(char))
   })
 
-  unicode.words(unicode.nfc(visible.join(""))).join(" ")
+  visible.join("")
 }
 
 fn read_text(sheet: Sheet, column: Str) -> Text {
