@@ -228,3 +228,29 @@ test "a winner in one test and a loser in another get a note, among many small t
   expect rows(chart, "disagreement").size == 1
   expect chart.contains("(their intervals don&#39;t overlap): +3.60 in “Up”, but −3.60 in “Down”.")
 }
+
+fn chart_of_rows(lines: Str) -> Text {
+  chart_of(experiments.parse("test,idea,subject,recipients,clicks\n{lines}"))
+}
+
+// Each paragraph of this class, as a reader sees it.
+fn paragraphs(chart: Str, class: Str) -> List<Text> {
+  rows(chart, class).map(lines => lines.replace(" | ", " ").replace("&#39;", "'"))
+}
+
+test "a winner and a loser in one test get a note" {
+  chart = chart_of_rows("""
+    Apr 7,control,Slug guide,2000,100
+    Apr 7,Question,Got slugs?,2000,160
+    Apr 7,Question,Who ate it?,2000,50
+    """)
+
+  expect chart.count(">Winner<") == 1 and chart.count(">Worse<") == 1
+  expect paragraphs(chart, "disagreement") == [
+    "These variants disagree (their intervals don't overlap): +3.00 for “Got slugs?” in “Apr 7”,"
+      + " but −2.50 for “Who ate it?” in “Apr 7”. The diamond is only their average, so look for"
+      + " what set them apart.",
+  ]
+  expect rows(chart, "pooled")[0].ends_with("| Unclear | on average")
+  expect rows(chart, "summary")[0].ends_with(" Tests disagree on 1 idea.")
+}
