@@ -4,7 +4,7 @@ part proofs/analysis
 import ./counts { Counts }
 import ./disagreement { Disagreement }
 import ./experiments { Group, Test, Variant }
-import ./intervals { Interval, Tail }
+import ./intervals { Interval, Tail, Verdict }
 import ./pooling { Pool }
 
 // A percentage. The lower limit catches 0.95 written for 95, which would crown nearly anything.
@@ -60,6 +60,15 @@ spec fn has_intervals_at(idea: Idea, tail: Tail) -> Bool {
     and every row in idea.comparisons { has_own_interval(row, tail) }
 }
 
+// One variant's interval lies wholly above another's.
+spec fn are_apart(rows: [Comparison]) -> Bool {
+  rows.any(upper => rows.any(lower => upper.interval.low > lower.interval.high))
+}
+
+spec fn has_verdict(idea: Idea, verdict: Verdict) -> Bool {
+  idea.comparisons.any(row => row.interval.verdict() == verdict)
+}
+
 pub fn analyze(tests: [Test], confidence: Confidence) -> Analysis {
   require not tests.is_empty()
 
@@ -107,6 +116,16 @@ pub fn analyze(tests: [Test], confidence: Confidence) -> Analysis {
     if disagreement.are_apart(idea.pool.trials, adjusted_tail(confidence, result.interval_count)) {
       idea.disagreement is not none
     }
+  }
+
+  // So do two variants, in the same test or not.
+  claim every idea in result.ideas {
+    if are_apart(idea.comparisons) { idea.disagreement is not none }
+  }
+
+  // A diamond never averages a Winner and a Worse without a note.
+  claim every idea in result.ideas {
+    if has_verdict(idea, :winner) and has_verdict(idea, :loser) { idea.disagreement is not none }
   }
 
   idea_names = ideas_in(tests)
@@ -166,6 +185,7 @@ fn analyze_idea(name: Str, tests: [Test], tail: Tail) -> Idea {
   claim has_intervals_at(result, tail)
   claim identical(result.disagreement, disagreement.find(result.pool.trials, tail))
   claim if disagreement.are_apart(result.pool.trials, tail) { result.disagreement is not none }
+  claim if are_apart(result.comparisons) { result.disagreement is not none }
 
   pool = Pool.of(tests, name)
   Idea {

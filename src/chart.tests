@@ -254,3 +254,56 @@ test "a winner and a loser in one test get a note" {
   expect rows(chart, "pooled")[0].ends_with("| Unclear | on average")
   expect rows(chart, "summary")[0].ends_with(" Tests disagree on 1 idea.")
 }
+
+// Against a control's 100 clicks in 2,000. There are few, so that variants often tie.
+table Outcome | clicks: Int | recipients: Int {
+  worse       | 50          | 2000
+  behind      | 80          | 2000
+  ahead       | 120         | 2000
+  better      | 160         | 2000
+  tiny        | 3           | 10
+}
+
+type Outcomes = List<Outcome> where 1 <= it.size <= 4
+type Design = List<Outcomes> where 1 <= it.size <= 3
+
+fn chart_of_design(design: Design) -> Text {
+  var tests = List<Test>()
+  for at, outcomes in design {
+    variants = outcomes.map(outcome => ("Q", out_of(outcome.clicks, outcome.recipients)))
+    tests.push(sample_test("T{at}", out_of(100, 2000), variants))
+  }
+
+  chart_of(tests)
+}
+
+// A variant's row in the table, and the words that a note would use for it.
+data Printed { low: F64, high: F64, mention: Text }
+
+fn Printed.from_row(row: Str) -> Printed {
+  [subject, origin, _, _, _, _, estimate, range, ..] =
+    row.split_text(" | ").list() else panic("a variant's row has all its cells")
+  ends = range.replace("−", "-").split_text(" to ").filter_map(end => end.to_float())
+  mention = "{estimate} for “{subject}” in “{origin.cut(',').0}”"
+  Printed { low: ends[0], high: ends[1], mention }
+}
+
+test "unless its tests disagree, an idea's note names the printed intervals furthest apart" (
+  design: Design,
+) {
+  chart = chart_of_design(design)
+  notes = paragraphs(chart, "disagreement")
+  if notes is [note] and note.starts_with("These tests disagree") { return }
+
+  printed = rows(chart, "variant").map(row => Printed.from_row(row))
+  best = printed.filter(row => printed.all(other => other.low <= row.low))[0]
+  worst = printed.filter(row => printed.all(other => other.high >= row.high))[0]
+  if best.low > worst.high {
+    expect notes == [
+      "These variants disagree (their intervals don't overlap): {best.mention}, but"
+        + " {worst.mention}. The diamond is only their average, so look for what set them apart.",
+    ]
+  } else {
+    expect notes.is_empty()
+  }
+}
