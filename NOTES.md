@@ -10,8 +10,6 @@
 - **Should every dot be drawn, whatever that does to the scale?** The spec asks for a dot for each
   difference, but one that's off the scale is left out, as for "New members" in the example.
   Stretching the scale would let one tiny test squash all the other bars.
-- **Should variants that disagree within one test get a note?** They don't, as the spec speaks of
-  tests. So an idea can have a Winner and a Worse in one test, and an "Unclear" diamond with no note.
 - **Is Newcombe's method close enough for a group of a few dozen or fewer?** Against a large group
   with a very different rate, it can be too narrow. With 14 people at 0.4% and 3,067 at 16%, a bar
   that's allowed to miss 0.06% of the time misses 0.7%. No such case was found to break rule 2.
@@ -28,7 +26,8 @@
    the command, and is never skipped or guessed at.
 6. The picture says what the table says: each dot, bar and diamond is on its own row, at its numbers,
    in its verdict's color, and the headings name the side that did better.
-7. An idea whose tests clearly disagree has a note that says so.
+7. An idea whose tests clearly disagree has a note that says so. An idea with both a Winner and a
+   Worse always has a note.
 
 ## Other rules that a user would notice
 - Intervals are rounded outward to 0.01 of a point before they're judged, so a winner's printed
@@ -50,8 +49,11 @@
   is as far as the arithmetic is tested.
 - Tests, and the ideas within them, appear in the order that the file first names them.
 - An idea that only one test tried still gets a diamond, which counts as a comparison.
-- Disagreement is looked for between tests, and not between variants in one test. The threshold
-  for Cochran's Q doesn't follow `--confidence`. An idea with a note is judged "on average".
+- The threshold for Cochran's Q doesn't follow `--confidence`.
+- A note about variants names the one with the highest lower end, and then the one with the lowest
+  upper end, taking the first on the chart in a tie. Ends that touch aren't a gap.
+- An idea with either kind of note is judged "on average", and is counted in the summary's "Tests
+  disagree on".
 - The pooled row shows no click rates, since its advantage is a weighted average of the tests' own,
   and can differ from what the totals suggest.
 - An interval more than three times as wide as the median may run off the scale, with an arrow. A

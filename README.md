@@ -2,7 +2,7 @@
 
 Turns a newsletter's subject line tests into one SVG. Each variant's advantage over its control is a
 dot with an uncertainty bar, each idea's tests are pooled into a diamond, and a table beside them
-gives the numbers and a verdict. A note marks each idea whose tests disagree.
+gives the numbers and a verdict. A note marks each idea whose tests or variants disagree.
 
     stet build -o tmp/subject-lines
     tmp/subject-lines examples/newsletter.csv -o tmp/chart.svg
@@ -40,6 +40,8 @@ caught, so two in a column of remarks can still swallow the rows between them.
   with the same idea are merged first, so their control counts once.
 - **Tests disagree** when Cochran's Q has p below 0.05. That p is approximate when clicks are few.
   They also disagree when one test's adjusted interval lies wholly above another's.
+- **Variants disagree** when one's printed interval lies wholly above another's, in the same test or
+  not. An idea gets that note only if its tests don't disagree.
 
 ## What's proved, and what isn't
 The proofs about the results start from the tests as they were read, and stop before the drawing.
@@ -51,7 +53,7 @@ Proved:
   an idea's verdict points the same way as its tests is only tested.
 - Each idea that was tried has one section. That has one row for each of the idea's variants, with
   its own test's name and control, and no other rows.
-- An idea's totals, and the list of tests that its diamond and its note are worked out from, have
+- An idea's totals, and the list of tests that its diamond and any note about tests come from, have
   each of its variants once, and the control of each test that tried it once.
 - The adjustment counts every bar and diamond, and shares what the confidence leaves equally among
   their ends. Each bar is worked out from that share and its own variant's and control's counts, and
@@ -63,6 +65,8 @@ Proved:
   click in one more than its group's size, to within a billionth of a point.
 - If one test's adjusted interval for an idea lies wholly above another's, the idea gets a note.
   That's with each test's variants of the idea merged, as they are for the diamond.
+- An idea also gets a note if one variant's interval lies wholly above another's, so it always has
+  one if it has both a Winner and a Worse. An idea whose tests don't disagree gets a note only then.
 - Once a test's rows have been gathered, one becomes its control and every other one a variant, or
   else the file is refused.
 - In a file that's accepted, no idea's total has two controls with the same subject, recipients and

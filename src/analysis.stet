@@ -2,7 +2,7 @@
 part proofs/analysis
 
 import ./counts { Counts }
-import ./disagreement { Disagreement }
+import ./disagreement { Disagreement, Extreme }
 import ./experiments { Group, Test, Variant }
 import ./intervals { Interval, Tail, Verdict }
 import ./pooling { Pool }
@@ -102,12 +102,13 @@ pub fn analyze(tests: [Test], confidence: Confidence) -> Analysis {
     has_intervals_at(idea, adjusted_tail(confidence, result.interval_count))
   }
 
-  // An idea's diamond and its note come from its own trials.
+  // An idea's diamond and its note come from its own trials and rows.
   claim every idea in result.ideas {
     pooling.are_trials_of(idea.pool.trials, idea.name, tests)
       and identical(
         idea.disagreement,
-        disagreement.find(idea.pool.trials, adjusted_tail(confidence, result.interval_count)),
+        disagreement.find(idea.pool.trials, adjusted_tail(confidence, result.interval_count))
+          else find_variant_gap(idea.comparisons),
       )
   }
 
@@ -183,18 +184,34 @@ fn analyze_idea(name: Str, tests: [Test], tail: Tail) -> Idea {
   claim pooling.is_sum_of_controls(result.pool.control, pooling.tests_of(name, tests))
   claim pooling.are_trials_of(result.pool.trials, name, tests)
   claim has_intervals_at(result, tail)
-  claim identical(result.disagreement, disagreement.find(result.pool.trials, tail))
+  claim identical(
+    result.disagreement,
+    disagreement.find(result.pool.trials, tail) else find_variant_gap(result.comparisons),
+  )
   claim if disagreement.are_apart(result.pool.trials, tail) { result.disagreement is not none }
   claim if are_apart(result.comparisons) { result.disagreement is not none }
 
   pool = Pool.of(tests, name)
+  comparisons = compare_variants(name, tests, tail)
   Idea {
     name,
-    comparisons: compare_variants(name, tests, tail),
     interval: pool.difference(tail).interval(),
-    disagreement: disagreement.find(pool.trials, tail),
+    disagreement: disagreement.find(pool.trials, tail) else find_variant_gap(comparisons),
+    comparisons,
     pool,
   }
+}
+
+// Pooling merges a test's variants, which can hide that they contradict each other.
+fn find_variant_gap(rows: [Comparison]) -> Disagreement? {
+  claim (result is not none) == are_apart(rows)
+
+  (worst, best) = try disagreement.furthest_apart(rows.map(row => row.interval))
+  Disagreement { evidence: :variant_gap, worst: rows[worst].extreme(), best: rows[best].extreme() }
+}
+
+fn Comparison.extreme(self) -> Extreme {
+  Extreme { test_name: @test_name, subject: @variant.subject, estimate: @interval.estimate }
 }
 
 fn compare_variants(idea: Str, tests: [Test], tail: Tail) -> List<Comparison> {

@@ -27,7 +27,8 @@ test "the table has each variant, and totals that count a shared control once" {
       + " | 0.00 | −1.27 to +1.27 | Unclear",
   ]
   expect rows(chart, "pooled") == [
-    "Pooled | 3 variants in 2 tests | 93 / 2,400 | 30 / 1,400 | +1.27 | −0.27 to +2.68 | Unclear",
+    "Pooled | 3 variants in 2 tests | 93 / 2,400 | 30 / 1,400 | +1.27 | −0.27 to +2.68 | Unclear"
+      + " | on average",
   ]
 }
 
@@ -306,4 +307,18 @@ test "unless its tests disagree, an idea's note names the printed intervals furt
   } else {
     expect notes.is_empty()
   }
+}
+
+test "variants in different tests get a note when the tests as a whole agree" {
+  chart = chart_of_rows("""
+    May,control,May news,2000,100
+    May,Question,Up?,2000,160
+    May,Question,Behind?,2000,75
+    June,control,June news,2000,100
+    June,Question,Down?,2000,65
+    June,Question,Ahead?,2000,150
+    """)
+
+  [note] = paragraphs(chart, "disagreement") else panic("there's one note")
+  expect note.contains("+3.00 for “Up?” in “May”, but −1.75 for “Down?” in “June”.")
 }

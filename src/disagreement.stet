@@ -1,4 +1,4 @@
-// Finds out whether an idea's tests differ by more than chance would explain.
+// Finds out whether an idea's results differ by more than chance would explain.
 import math
 import ./intervals { Difference, Interval, Points, Sample, Tail }
 import ./numerics
@@ -10,12 +10,14 @@ const threshold = 0.05
 // A 95% interval reaches this many standard errors to each side.
 const errors_per_margin = 1.959964
 
-pub data Extreme { test_name: Text, estimate: Points }
+// A whole test's result, or one variant's if it has a subject.
+pub data Extreme { test_name: Text, subject: Text? = none, estimate: Points }
 
-// The trials are spread too widely as a whole, or there's a gap between two of their intervals.
-pub type Evidence = spread(p_value: F64) | gap
+// The trials are spread too widely as a whole, or there's a gap between two of their intervals, or
+// between two variants' intervals.
+pub type Evidence = spread(p_value: F64) | gap | variant_gap
 
-// The extremes are the tests that pull hardest each way, and not merely the noisiest.
+// The extremes are the results that pull hardest each way, and not merely the noisiest.
 pub data Disagreement { evidence: Evidence, worst: Extreme, best: Extreme }
 
 // One trial's interval lies wholly above another's.
@@ -39,15 +41,21 @@ fn find_gap(trials: [Trial], tail: Tail) -> Disagreement? {
   claim (result is not none) == are_apart(trials, tail)
 
   bars = trials.map(trial => intervals.compare(trial.variants, trial.control, tail))
-  worst = try bars.find_min_by(bar => bar.high)
-  best = try bars.find_max_by(bar => bar.low)
-  if bars[best].low <= bars[worst].high { return none }
-
+  (worst, best) = try furthest_apart(bars)
   Disagreement {
     evidence: :gap,
     worst: Extreme.of(trials[worst], bars[worst]),
     best: Extreme.of(trials[best], bars[best]),
   }
+}
+
+// The positions of the first bar with the lowest upper end and the first with the highest lower
+// end, if there's a gap between them.
+pub fn furthest_apart(bars: [Interval]) -> (Int, Int)? {
+  worst = try bars.find_min_by(bar => bar.high)
+  best = try bars.find_max_by(bar => bar.low)
+  if bars[best].low <= bars[worst].high { return none }
+  (worst, best)
 }
 
 // Cochran's Q test, around the one common difference that fits the trials best.

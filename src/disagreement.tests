@@ -101,3 +101,11 @@ test "chance seldom earns a note, and a real split nearly always does" {
   expect notes_in_500_runs([0.01, 0.01, 0.01, 0.01]) <= 25
   expect notes_in_500_runs([0.03, 0.03, -0.02, -0.02]) >= 475
 }
+
+test "ends that touch aren't a gap, and a tie goes to the first bar" {
+  below = Interval { low: -1, estimate: 0, high: 1 }
+  touching = Interval { low: 1, estimate: 2, high: 3 }
+  above = Interval { low: 1.01, estimate: 2, high: 3 }
+  expect furthest_apart([below, touching]) is none
+  expect furthest_apart([touching, above, below, above, below]) == (2, 1)
+}

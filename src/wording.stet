@@ -1,7 +1,7 @@
 // The chart's words and numbers.
 import ./analysis { Analysis }
 import ./counts { Counts }
-import ./disagreement { Disagreement }
+import ./disagreement { Disagreement, Extreme }
 import ./intervals { Interval, Points }
 
 pub fn signed(points: Points) -> Text {
@@ -70,16 +70,21 @@ fn how_many(count: Int, singular: Str, plural: Str) -> Text {
 }
 
 pub fn disagreement_note(found: Disagreement) -> Text {
-  evidence = match found.evidence {
-    :spread(p_value) if p_value < 0.001 => "p < 0.001"
-    :spread(p_value) => "p = {p_value.to_fixed(3)}"
-    :gap => "their intervals don't overlap"
+  tests_disagree = "These tests disagree by more than chance would explain"
+  finding = match found.evidence {
+    :spread(p_value) if p_value < 0.001 => "{tests_disagree} (p < 0.001)"
+    :spread(p_value) => "{tests_disagree} (p = {p_value.to_fixed(3)})"
+    :gap => "{tests_disagree} (their intervals don't overlap)"
+    :variant_gap => "These variants disagree (their intervals don't overlap)"
   }
 
-  "These tests disagree by more than chance would explain ({evidence}):"
-    + " {signed(found.best.estimate)} in “{found.best.test_name}”,"
-    + " but {signed(found.worst.estimate)} in “{found.worst.test_name}”."
+  "{finding}: {mention(found.best)}, but {mention(found.worst)}."
     + " The diamond is only their average, so look for what set them apart."
+}
+
+fn mention(extreme: Extreme) -> Text {
+  variant = if extreme.subject is some(subject) { " for “{subject}”" } else { "" }
+  "{signed(extreme.estimate)}{variant} in “{extreme.test_name}”"
 }
 
 pub fn footnotes(analysis: Analysis) -> List<Text> {
