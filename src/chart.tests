@@ -322,3 +322,22 @@ test "variants in different tests get a note when the tests as a whole agree" {
   [note] = paragraphs(chart, "disagreement") else panic("there's one note")
   expect note.contains("+3.00 for “Up?” in “May”, but −1.75 for “Down?” in “June”.")
 }
+
+const with_new_members = """
+  Mar 3,control,Soil testing basics,1100,36
+  Mar 3,Use their name,"\{name}, meet your soil",1100,40
+  May 5,control,Balcony gardens,600,22
+  May 5,Use their name,"A balcony garden for you, \{name}",600,29
+  New members,control,Welcome to the club,24,2
+  New members,Use their name,"Welcome, \{name}",25,5
+  """
+
+const hollow_footnote = "A hollow dot lies beyond that edge of the scale. The table has its value."
+
+test "a dot that's beyond the scale is drawn hollow, with a footnote" {
+  chart = chart_of_rows(with_new_members)
+  expect rows(chart, "variant")[2].contains(" | +11.67 | ")
+  expect tags(chart, "circle").map(dot => attribute(dot, "fill")) == [gray, gray, "#ffffff"]
+  expect attribute(tags(chart, "circle")[2], "stroke") == gray
+  expect paragraphs(chart, "footnote").has(hollow_footnote)
+}
