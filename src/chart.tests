@@ -341,3 +341,13 @@ test "a dot that's beyond the scale is drawn hollow, with a footnote" {
   expect attribute(tags(chart, "circle")[2], "stroke") == gray
   expect paragraphs(chart, "footnote").has(hollow_footnote)
 }
+
+test "a chart has a dot for each variant, and the footnote just when one is hollow" (
+  design: Design,
+) {
+  chart = chart_of_design(design)
+  dots = tags(chart, "circle")
+  expect dots.size == design.sum(outcomes => outcomes.size)
+  expect paragraphs(chart, "footnote").has(hollow_footnote)
+    == dots.any(dot => attribute(dot, "fill") == "#ffffff")
+}

@@ -15,10 +15,10 @@ test "a dot is at the estimate, and its bar spans the interval" {
   expect not drawn.contains("arrow")
 }
 
-test "a bar that leaves the scale ends in arrows, and its dot is never drawn in the wrong place" {
+test "a bar that leaves the scale ends in arrows" {
   drawn = bar(-8, 30, 60)
   expect drawn.contains(`x1="100" y1="20" x2="250" y2="20"`)
-  expect drawn.count("arrow") == 2 and not drawn.contains("circle")
+  expect drawn.count("arrow") == 2
   expect not bar(-5, 0, 10).contains("arrow")
 }
 
@@ -53,4 +53,24 @@ test "the grid has a line at each tick, and only zero's is dark" {
 test "an arrow points outward, from the edge that its interval crosses" {
   expect bar(-8, 0, 3).contains(`points="100,15.5 92,20 100,24.5"`)
   expect bar(-3, 0, 12).contains(`points="250,15.5 258,20 250,24.5"`)
+}
+
+// On each edge, just beyond it, and anywhere else.
+test "every bar has one dot, which is solid at its estimate or else hollow inside the edge" (
+  anywhere: i8,
+) {
+  for estimate in [-5.01, -5, 10, 10.01, Points.units(Int(anywhere) * 20)] {
+    drawn = bar(estimate - 20, estimate, estimate + 20)
+    expect drawn.count("<circle") == 1
+    if -5 <= estimate <= 10 {
+      x = px(150.0 + F64(estimate.units) / 10.0)
+      expect drawn.contains("<circle cx=\"{x}\" cy=\"20\" r=\"3.5\" fill=\"red\"/>")
+    } else {
+      // The arrows are outside 100 to 250, so the dot is clear of them.
+      x = if estimate < 0 { 106 } else { 244 }
+      expect drawn.contains(
+        "<circle cx=\"{x}\" cy=\"20\" r=\"3.5\" fill=\"#ffffff\" stroke=\"red\""
+      )
+    }
+  }
 }

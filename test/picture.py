@@ -1,5 +1,5 @@
 #!/usr/bin/env python3
-"""Runs the built program on a large, awkward file, and reads its SVG back as a viewer would."""
+"""Runs the built program on large, awkward files, and reads each SVG back as a viewer would."""
 import csv
 import os
 import random
@@ -8,11 +8,11 @@ import xml.etree.ElementTree as ElementTree
 
 SVG = "{http://www.w3.org/2000/svg}"
 IDEAS = [f"Idea {number}" for number in range(40)]
-GREEN, RED, GRAY, INK = "#0b7a5e", "#b8431a", "#5f6b78", "#1f2933"
+GREEN, RED, GRAY, INK, WHITE = "#0b7a5e", "#b8431a", "#5f6b78", "#1f2933", "#ffffff"
 
 
-def make_rows():
-    """About 5,000 variants, from groups of one person up to nearly the limit of a trillion."""
+def make_rows(sizes):
+    """About 5,000 variants in groups of these sizes, and one near the limit of a trillion."""
     rng = random.Random(1)
     rows = [
         ("Everyone", "control", "Plain", 499_000_000_000, 249_500_000_000),
@@ -21,7 +21,7 @@ def make_rows():
     for test in range(2500):
         rate = rng.choice([0, 0.01, 0.04, 0.04, 0.3])
         for at, idea in enumerate(["control"] + rng.choices(IDEAS, k=rng.randint(1, 3))):
-            size = rng.choice([1, 20, 300, 800, 2000, 5000])
+            size = rng.choice(sizes)
             clicks = round(size * rate * rng.uniform(0.6, 1.4))
             rows.append((f"Test {test}", idea, f"Subject {test}.{at}", size, clicks))
     return rows
@@ -65,7 +65,19 @@ def check_colors(group, verdict, color):
     marks = [mark for name in ("bar", "diamond", "arrow") for mark in children(group, name)]
     painted = [shape for mark in marks for shape in mark]
     painted += [text for text in group.iter(SVG + "text") if text.text == verdict]
-    assert {part.get("fill") or part.get("stroke") for part in painted} == {color}, texts(group)
+    assert {part.get("stroke") or part.get("fill") for part in painted} == {color}, texts(group)
+
+
+def check_dot(group, scale, estimate, y):
+    """Checks that the row has one dot: solid at its number, or hollow just inside the edge."""
+    [dot] = group.iter(SVG + "circle")
+    assert float(dot.get("cy")) == y, texts(group)
+    if scale.low <= estimate <= scale.high:
+        assert scale.shows(dot.get("cx"), estimate) and dot.get("stroke") is None, texts(group)
+    else:
+        x, reach = float(dot.get("cx")), float(dot.get("r")) + float(dot.get("stroke-width")) / 2
+        inset = x - scale.left if estimate < scale.low else scale.right - x
+        assert dot.get("fill") == WHITE and reach <= inset <= 2 * reach, texts(group)
 
 
 def check_row(group, scale, estimate_text, range_text, verdict, words):
@@ -79,11 +91,9 @@ def check_row(group, scale, estimate_text, range_text, verdict, words):
     assert len(arrows) == (low < scale.low) + (high > scale.high), texts(group)
 
     if group.get("class") == "variant":
-        bar, dot = child(group, "bar").find(SVG + "line"), child(group, "bar").find(SVG + "circle")
+        bar = child(group, "bar").find(SVG + "line")
         ends, y = (bar.get("x1"), bar.get("x2")), float(bar.get("y1"))
-        assert (dot is not None) == (scale.low <= estimate <= scale.high), texts(group)
-        if dot is not None:
-            assert scale.shows(dot.get("cx"), estimate) and float(dot.get("cy")) == y, texts(group)
+        check_dot(group, scale, estimate, y)
     else:
         points = child(group, "diamond").find(SVG + "polygon").get("points")
         corners = [tuple(map(float, corner.split(","))) for corner in points.split()]
@@ -121,8 +131,8 @@ def check_legible(chart, scale):
     assert bottom < float(chart.get("height"))
 
 
-def main():
-    rows = make_rows()
+def check_chart(rows):
+    """Charts these rows and checks the picture, and returns the fills of its dots."""
     with open("tests.csv", "w", newline="", encoding="utf-8") as file:
         csv.writer(file).writerows([("test", "idea", "subject", "recipients", "clicks")] + rows)
     subprocess.run([os.environ["PROGRAM"], "tests.csv", "-o", "chart.svg"], check=True, timeout=120)
@@ -155,6 +165,21 @@ def main():
     assert child(chart, "disagreement") is not None
     heights.append(float(chart.get("height")))
     assert all(below - above >= 38 for above, below in zip(heights, heights[1:]))
+    return {dot.get("fill") for dot in chart.iter(SVG + "circle")}
+
+
+def main():
+    # So many tiny groups stretch the scale over every possible advantage.
+    assert check_chart(make_rows([1, 20, 300, 800, 2000, 5000])) == {GREEN, RED, GRAY}
+
+    # Among larger groups, a few tiny ones fall off it, with each verdict.
+    tiny_tests = [
+        (f"Tiny {size} {side}", idea, f"{idea} {size} {side}", size, clicks)
+        for size in (3, 20)
+        for side, control_clicks in (("up", 0), ("down", size))
+        for idea, clicks in (("control", control_clicks), (IDEAS[1], size - control_clicks))
+    ]
+    assert check_chart(make_rows([800, 2000, 5000]) + tiny_tests) == {GREEN, RED, GRAY, WHITE}
 
 
 main()
