@@ -7,9 +7,6 @@
 - **Should a diamond predict the next newsletter?** It doesn't. It's the average over the tests that
   were run, and a note warns when they disagree. A random-effects model would predict, but it can't
   estimate the spread between tests from the handful that an idea has.
-- **Should every dot be drawn, whatever that does to the scale?** The spec asks for a dot for each
-  difference, but one that's off the scale is left out, as for "New members" in the example.
-  Stretching the scale would let one tiny test squash all the other bars.
 - **Is Newcombe's method close enough for a group of a few dozen or fewer?** Against a large group
   with a very different rate, it can be too narrow. With 14 people at 0.4% and 3,067 at 16%, a bar
   that's allowed to miss 0.06% of the time misses 0.7%. No such case was found to break rule 2.
@@ -25,7 +22,8 @@
 5. Every variant in the file is on the chart once, under its idea. A row that can't be right stops
    the command, and is never skipped or guessed at.
 6. The picture says what the table says: each dot, bar and diamond is on its own row, at its numbers,
-   in its verdict's color, and the headings name the side that did better.
+   in its verdict's color, and the headings name the side that did better. Every variant has exactly
+   one dot, which is solid only when it's at its printed number.
 7. An idea whose tests clearly disagree has a note that says so. An idea with both a Winner and a
    Worse always has a note.
 
@@ -57,7 +55,8 @@
 - The pooled row shows no click rates, since its advantage is a weighted average of the tests' own,
   and can differ from what the totals suggest.
 - An interval more than three times as wide as the median may run off the scale, with an arrow. A
-  dot that's off the scale isn't drawn. The table always has the whole interval.
+  dot that's off the scale is drawn hollow, just inside the edge that it's beyond, and only then
+  does a footnote explain that. The table always has the whole interval.
 - Text that's too long for its column is cut short, and a tooltip has all of it.
 - The chart is saved whole or not at all, and never over its input, whether that's named or given
   with `<`. A pipe hides its source, so `cat in.csv | subject-lines - -o in.csv` can't be caught.

@@ -88,5 +88,6 @@ Only tested:
 - The summary and the footnotes, and that a chart is saved whole, even in a crash, and not over its
   input.
 - The drawing, with each verdict's color, the headings of the columns and of the plot's two sides,
-  and the line at zero. A script reads a chart of 5,000 variants back, and checks that each appears
-  once, with its counts, verdict and color, and that each mark is on its row at the printed numbers.
+  and the line at zero. A script reads two charts of 5,000 variants back, and checks that each
+  appears once, with its counts, verdict and color, and that each mark is on its row at the printed
+  numbers. A dot that's beyond the scale has to be hollow, and just inside that edge.

@@ -46,6 +46,8 @@ fn round_step(span: Int) -> Int {
   }
 }
 
+pub fn Axis.has(self, value: Points) -> Bool { @low <= value <= @high }
+
 pub fn Axis.ticks(self) -> List<Points> {
   List.filled_by((@high - @low).units / @step.units + 1, index => @low + @step * index)
 }

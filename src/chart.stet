@@ -6,7 +6,7 @@ import ./axis { Axis }
 import ./counts { Counts }
 import ./intervals { Interval, Verdict }
 import ./plot { Plot }
-import ./svg { Font, ink, muted }
+import ./svg { Font, ink, muted, paper }
 import ./wording
 
 const margin = 32.0
@@ -86,14 +86,15 @@ pub fn draw(analysis: Analysis, title: Str) -> Text {
   page.add_paragraph("summary", wording.summary(analysis), :lead, ink)
   page.add_column_headings()
   for idea in analysis.ideas { page.add_idea(idea) }
-  for note in wording.footnotes(analysis) { page.add_paragraph("footnote", note, :small, muted) }
+  footnotes = wording.footnotes(analysis, page.columns.plot.axis)
+  for note in footnotes { page.add_paragraph("footnote", note, :small, muted) }
 
   width = svg.px(page.columns.page_width)
   height = svg.px(page.y + margin)
   document: Html = """
     <svg xmlns="http://www.w3.org/2000/svg" width="{width}" height="{height}" viewBox="0 0 {width} {height}" font-family="Helvetica, Arial, 'Liberation Sans', sans-serif">
     <title>{title}</title>
-    <rect width="100%" height="100%" fill="#ffffff"/>
+    <rect width="100%" height="100%" fill="{paper}"/>
     {page.parts}</svg>
 
     """

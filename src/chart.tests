@@ -120,6 +120,7 @@ test "the footnotes say how to read the chart, at the confidence that was chosen
     "The intervals are widened for 10 comparisons (Bonferroni), so that all of them hold together"
       + " with 97.5% confidence. They rest on 5 tests and 4,253 emails.",
     "† Several variants share this control group. A pooled total counts it once.",
+    hollow_footnote,  // September's +50.00 is beyond the scale.
   ]
 }
 

@@ -2,11 +2,12 @@
 import markup
 import ./axis { Axis }
 import ./intervals { Interval, Points }
-import ./svg { ink, muted, px }
+import ./svg { ink, muted, paper, px }
 import ./wording
 
 const grid_color = "#e8ebef"
 const dot_radius = 3.5
+const hollow_inset = 6.0  // This keeps a hollow dot clear of the arrow, which starts at the edge.
 const diamond_half_height = 8.0
 
 pub data Plot { axis: Axis, left: F64, width: F64 }
@@ -33,15 +34,21 @@ pub fn Plot.grid(self, top: F64, bottom: F64) -> List<Html> {
 
 pub fn Plot.dot_and_bar(self, interval: Interval, y: F64, color: Str) -> Html {
   bar = svg.line((@visible_x(interval.low), y), (@visible_x(interval.high), y), color, 2.0)
-  dot: Html = if @axis.low <= interval.estimate <= @axis.high {
-    """
-      <circle cx="{px(@x(interval.estimate))}" cy="{px(y)}" r="{px(dot_radius)}" fill="{color}"/>
+  "<g class=\"bar\">{bar}{@dot(interval.estimate, y, color)}</g>{@arrows(interval, y, color)}"
+}
+
+// A hollow dot is filled with the page's color, so that its bar doesn't show through it.
+fn Plot.dot(self, estimate: Points, y: F64, color: Str) -> Html {
+  if @axis.has(estimate) {
+    return """
+      <circle cx="{px(@x(estimate))}" cy="{px(y)}" r="{px(dot_radius)}" fill="{color}"/>
       """
-  } else {
-    ""
   }
 
-  "<g class=\"bar\">{bar}{dot}</g>{@arrows(interval, y, color)}"
+  x = if estimate < @axis.low { @left + hollow_inset } else { @left + @width - hollow_inset }
+  """
+    <circle cx="{px(x)}" cy="{px(y)}" r="{px(dot_radius)}" fill="{paper}" stroke="{color}" stroke-width="1.5"/>
+    """
 }
 
 // The diamond is tallest at the estimate, and its tips are the interval's ends.

@@ -4,6 +4,7 @@ import unicode
 
 pub const ink = "#1f2933"
 pub const muted = "#5f6b78"
+pub const paper = "#ffffff"
 
 pub table Font | size: F64 | weight: Str {
   title        | 24.0      | "bold"

@@ -1,5 +1,6 @@
 // The chart's words and numbers.
 import ./analysis { Analysis }
+import ./axis { Axis }
 import ./counts { Counts }
 import ./disagreement { Disagreement, Extreme }
 import ./intervals { Interval, Points }
@@ -87,7 +88,7 @@ fn mention(extreme: Extreme) -> Text {
   "{signed(extreme.estimate)}{variant} in “{extreme.test_name}”"
 }
 
-pub fn footnotes(analysis: Analysis) -> List<Text> {
+pub fn footnotes(analysis: Analysis, axis: Axis) -> List<Text> {
   confidence = "{analysis.confidence}".without_trailing_zeros()
   var notes: List<Text> = [
     "A dot is a variant's click rate minus its control's, and a diamond pools an idea's tests."
@@ -102,6 +103,10 @@ pub fn footnotes(analysis: Analysis) -> List<Text> {
 
   if analysis.ideas.any(idea => idea.comparisons.any(row => row.is_control_shared)) {
     notes.push("† Several variants share this control group. A pooled total counts it once.")
+  }
+
+  if analysis.ideas.any(idea => idea.comparisons.any(row => not axis.has(row.interval.estimate))) {
+    notes.push("A hollow dot lies beyond that edge of the scale. The table has its value.")
   }
 
   notes
