@@ -1,16 +1,10 @@
 # Notes
 
 ## Open questions
-- **Which comparisons does "multiple comparisons" cover?** The spec doesn't say. The team picks its
-  winners from the whole chart, so every bar and diamond on it is one family. The cost is that
-  adding a test to the file widens every interval a little, and can take a crown away.
-- **Should a diamond predict the next newsletter?** It doesn't. It's the average over the tests that
-  were run, and a note warns when they disagree. A random-effects model would predict, but it can't
-  estimate the spread between tests from the handful that an idea has.
-- **Is Newcombe's method close enough for a group of a few dozen or fewer?** Against a large group
-  with a very different rate, it can be too narrow. With 14 people at 0.4% and 3,067 at 16%, a bar
-  that's allowed to miss 0.06% of the time misses 0.7%. No such case was found to break rule 2.
-  Melded intervals would be safer, but they're slower, and would change every bar.
+- **Should a cell that's only a `"`, such as a ditto mark, be caught?** At the end of a row, it
+  opens a cell that starts with a line break, which is allowed. So if the subject is the last
+  column, and the next row's ends with a quote, those two rows still become one. Refusing a break at
+  a cell's start would catch it.
 
 ## Rules that must always hold
 1. A variant is called a winner only when its adjusted interval lies wholly above zero.
@@ -21,13 +15,16 @@
 4. A test with no clicks still gets an interval with real width.
 5. Every variant in the file is on the chart once, under its idea. A row that can't be right stops
    the command, and is never skipped or guessed at.
-6. The picture says what the table says: each dot, bar and diamond is on its own row, at its numbers,
-   in its verdict's color, and the headings name the side that did better. Every variant has exactly
-   one dot, which is solid only when it's at its printed number.
+6. The picture says what the table says: each dot, bar and diamond is on its own row, in its
+   verdict's color, and at its numbers as far as the scale reaches. The headings name the side that
+   did better. Every variant has exactly one dot, which is solid only when it's at its printed
+   number.
 7. An idea whose tests clearly disagree has a note that says so. An idea with both a Winner and a
    Worse always has a note.
 
 ## Other rules that a user would notice
+- Every bar and diamond on the chart is one family of comparisons. So adding a test to the file
+  widens every interval a little, and can take a crown away.
 - Intervals are rounded outward to 0.01 of a point before they're judged, so a winner's printed
   lower end is at least +0.01.
 - Winners and ideas that help are green, those that do worse are red, and unclear ones are gray.

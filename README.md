@@ -37,7 +37,9 @@ caught, so two in a column of remarks can still swallow the rows between them.
 - **Multiple comparisons** are allowed for by Bonferroni's method, over all the bars and diamonds.
 - **A diamond** is the Mantel-Haenszel average of the tests' differences, with Korn-Graubard limits.
   Those allow for one more click where it would weigh most, as Fay and Feuer's do. A test's variants
-  with the same idea are merged first, so their control counts once.
+  with the same idea are merged first, so their control counts once. It's the average of the tests
+  that were run, and doesn't predict the next one. Like a bar, it can be too narrow, when its tests
+  are very lopsided.
 - **Tests disagree** when Cochran's Q has p below 0.05. That p is approximate when clicks are few.
   They also disagree when one test's adjusted interval lies wholly above another's.
 - **Variants disagree** when one's printed interval lies wholly above another's, in the same test or
@@ -70,7 +72,8 @@ Proved:
 - Once a test's rows have been gathered, one becomes its control and every other one a variant, or
   else the file is refused.
 - In a file that's accepted, no idea's total has two controls with the same subject, recipients and
-  clicks. The check for copies finds one only when two tests of one idea have such controls.
+  clicks. The search for copies finds one only when two tests of one idea have such controls. That
+  subjects which look the same are read the same is only tested.
 
 Checked on every run, where a failure would stop the command with no chart:
 - The series behind the exact limits converges, and a rounded estimate lies inside its interval.
@@ -85,6 +88,7 @@ Only tested:
 - Reading the file's cells, gathering its rows into tests, and which files are refused.
 - Cochran's Q, with cases just on each side of p = 0.05. So it's only tested that tests which agree
   seldom get a note, and that a note names the right two.
+- That a note about variants names the right two, and the words of each note.
 - The summary and the footnotes, and that a chart is saved whole, even in a crash, and not over its
   input.
 - The drawing, with each verdict's color, the headings of the columns and of the plot's two sides,
