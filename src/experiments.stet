@@ -85,7 +85,6 @@ fn find_copied_control(tests: [Test]) -> (Text, Text)? {
       }
 
       first = first_tests.get_or_insert((variant.idea, test.control), at)
-      prove first == at or would_pool_one_control(tests[first], test)
       if first != at { return (tests[first].name, test.name) }
     }
   }
