@@ -1,10 +1,7 @@
 # Notes
 
 ## Open questions
-- **Should a cell that's only a `"`, such as a ditto mark, be caught?** At the end of a row, it
-  opens a cell that starts with a line break, which is allowed. So if the subject is the last
-  column, and the next row's ends with a quote, those two rows still become one. Refusing a break at
-  a cell's start would catch it.
+None.
 
 ## Rules that must always hold
 1. A variant is called a winner only when its adjusted interval lies wholly above zero.
@@ -21,6 +18,11 @@
    number.
 7. An idea whose tests clearly disagree has a note that says so. An idea with both a Winner and a
    Worse always has a note.
+8. An idea is dropped only when its adjusted interval lies wholly below the worthwhile gain, and
+   adopted only when it lies wholly above zero.
+9. Adding a plan's tests to the file makes that idea's interval narrower than the worthwhile gain,
+   and no fewer would.
+10. Asking for advice or the table never changes an interval or a verdict.
 
 ## Other rules that a user would notice
 - Every bar and diamond on the chart is one family of comparisons. So adding a test to the file
@@ -55,5 +57,13 @@
   dot that's off the scale is drawn hollow, just inside the edge that it's beyond, and only then
   does a footnote explain that. The table always has the whole interval.
 - Text that's too long for its column is cut short, and a tooltip has all of it.
-- The chart is saved whole or not at all, and never over its input, whether that's named or given
-  with `<`. A pipe hides its source, so `cat in.csv | subject-lines - -o in.csv` can't be caught.
+- An idea with a note never trades "Drop" for "Adopt". If it "Helps" by too little on average, but
+  one variant reaches the worthwhile gain, it gets "Look closer".
+- The limit of a billion is on `--group`. The default group is the median, however large that is.
+- "Out of reach" says so when the file's limit on recipients left room for fewer than 100 tests.
+- A worthwhile gain at the very edge of the scale gets its dashed line. The footnote says when the
+  gain is beyond the scale.
+- `--title` has no effect on the table.
+- The chart or table is saved whole or not at all, and never over its input, whether that's named or
+  given with `<`. A pipe hides its source, so `cat in.csv | subject-lines - -o in.csv` can't be
+  caught.
