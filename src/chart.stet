@@ -262,7 +262,6 @@ fn Page.add_pool(edit self, idea: Idea) {
   verdict = idea.interval.verdict()
   variants = idea.comparisons.size.with_noun("variant", "variants")
   tests = idea.pool.trials.size.with_noun("test", "tests")
-  caveat: Str? = if idea.disagreement is none { none } else { "on average" }
   cells = [
     @rule(rule_color),
     @label_cell("Pooled", :strong, "{variants} in {tests}"),
@@ -270,7 +269,7 @@ fn Page.add_pool(edit self, idea: Idea) {
     @total_cell(@columns.control_right, idea.pool.control),
     @columns.plot.diamond(idea.interval, @middle(), color_of(verdict)),
     @difference_cell(idea.interval, :strong),
-    @verdict_cell(wording.idea_verdict(idea.interval), verdict, caveat),
+    @verdict_cell(wording.idea_verdict(idea.interval), verdict, wording.idea_caveat(idea)),
   ]
 
   @add_group("pooled", cells, row_height)

@@ -1,55 +1,60 @@
-// The command: reads a CSV file of subject line tests, and prints or saves their chart.
+// The command: reads a CSV file of subject line tests, and prints or saves their chart or table.
 import cli
 import io
 import system
 import ./analysis { Confidence }
 import ./chart
 import ./experiments
+import ./idea_table
 
 // Charts subject line tests as an SVG, from a CSV file with the columns test, idea, subject,
 // recipients and clicks. Each test has one row whose idea is "control".
 data Options {
   file: cli.FileOrDash,                // the CSV file, or - for standard input
-  out: cli.File?,                      // save the chart here instead of printing it
+  out: cli.File?,                      // save the chart or table here instead of printing it
   confidence: Confidence = 95,         // how sure to be that all the intervals hold at once
   title: Text = "Subject line tests",  // the chart's heading
+  csv: Bool,                           // give a table of the ideas instead of the chart
 }
 
 Options is cli.Cli {
   file as "FILE",
-  out as "-o --out SVG",
+  out as "-o --out FILE",
   confidence as "--confidence PERCENT",
   title as "--title TEXT"
 }
 
-// Reads the file, or else standard input, unless that's where the chart is to be saved.
-fn read_input(path: Path?, out_path: Path?) -> List<u8> {
+// Reads the file, or else standard input, unless that's where the output is to be saved.
+fn read_input(path: Path?, out_path: Path?, output_name: Str) -> List<u8> {
   if path is none and io.open_stdin() is some(redirected) {
-    refuse_overwriting(redirected.stat(), out_path)
+    refuse_overwriting(redirected.stat(), out_path, output_name)
     return redirected.read_all()
   }
 
-  if path is some(named) and io.stat(named) is some(input) { refuse_overwriting(input, out_path) }
+  if path is some(named) and io.stat(named) is some(input) {
+    refuse_overwriting(input, out_path, output_name)
+  }
+
   io.reader_or_stdin(path).read_all()
 }
 
-fn refuse_overwriting(input: io.Stat, out_path: Path?) {
+fn refuse_overwriting(input: io.Stat, out_path: Path?, output_name: Str) {
   if out_path is some(path) and io.stat(path) is some(out) and out.is_same_file(input) {
     fail experiments.InputError {
-      message: "the chart would overwrite the file that it's made from",
+      message: "the {output_name} would overwrite the file that it's made from",
     }
   }
 }
 
 fn run(options: Options) {
   out_path = options.out?.path()
-  bytes = read_input(options.file.path(), out_path)
+  bytes = read_input(options.file.path(), out_path, if options.csv { "table" } else { "chart" })
   text = bytes.utf8()
     else fail experiments.InputError { message: "the file isn't UTF-8; export it as \"CSV UTF-8\"" }
 
   results = analysis.analyze(experiments.parse(text), options.confidence)
-  picture = chart.draw(results, options.title)
-  io.save_or_print(out_path, add => add(picture))
+  output = if options.csv { idea_table.write(results) } else { chart.draw(results, options.title) }
+  io.save_or_print(out_path, add => add(output))
 }
 
 fn main() -> u8 {

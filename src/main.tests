@@ -1,5 +1,6 @@
 // These tests run the real main on a simulated machine.
 import server/scenarios { CommandResult, check_all_or_nothing, read_file, run_command, write_file }
+import ./samples { five_ideas }
 
 const header = "test,idea,subject,recipients,clicks\n"
 const one_test = header + "May,control,News,1000,30\nMay,Question,Ready?,1000,60\n"
@@ -168,5 +169,41 @@ test "a line break may end a cell, or be anywhere in another column" with scenar
 
     plain = header + "Apr 7,control,Slug guide,1000,30\nApr 7,Question,Got slugs?,1000,46\n"
     expect saved_chart(with_breaks) == saved_chart(plain)
+  })
+}
+
+// The rows that are printed under the table's header.
+fn table_rows(text: Str, options: Str) -> List<Text> {
+  write_file("tests.csv", text)
+  result = run_command("tests.csv {options}")
+  expect result.exit_code == 0 and result.stderr == ""
+  rows = result.stdout.strip_prefix("idea,advantage,low,high,verdict,advice,tests,group\n")
+      ?.strip_suffix("\n")
+    else panic("the table has a header, and ends with LF")
+  rows.split('\n').map(row => "{row}")
+}
+
+test "the table has a row for each idea, with the chart's numbers" with scenarios {
+  with_tool(() => {
+    expect table_rows(five_ideas, "--csv") == [
+      "Question,2.56,0.96,4.19,Helps,,,",
+      "Number,0.30,-1.28,1.87,Unclear,,,",
+      "Urgency,-0.90,-2.60,0.78,Unclear,,,",
+      "Emoji,0.04,-1.71,1.78,Unclear on average,,,",
+      "Name,1.17,-2.40,4.79,Unclear,,,",
+    ]
+  })
+}
+
+test "the table is saved whole or not at all, and never over its input" with scenarios {
+  with_tool(() => {
+    expect run_command("in.csv --csv -o ideas.csv") == CommandResult {}
+    expect read_file("ideas.csv") == run_command("in.csv --csv").stdout
+    expect run_command("in.csv --csv -o ./in.csv")
+      == refused(1, "the table would overwrite the file that it's made from")
+    expect read_file("in.csv") == one_test
+
+    write_file("ideas.csv", "old")
+    check_all_or_nothing("in.csv --csv -o ideas.csv")
   })
 }

@@ -34,3 +34,23 @@ pub fn outcomes(recipients: Int, rate: F64) -> List<(Counts, F64)> {
 
   likely
 }
+
+// A file with a clear winner, a shared control, a disagreement and a small test.
+pub const five_ideas = """
+  test,idea,subject,recipients,clicks
+  Jan 6,control,January checklist,1200,44
+  Jan 6,Question,Is your garden ready?,1200,71
+  Jan 6,Number,7 jobs for January,1200,49
+  Feb 3,control,Pruning fruit trees,1500,57
+  Feb 3,Number,3 cuts to make,750,33
+  Feb 3,Number,5 pruning slips,750,27
+  Apr 7,control,Slug guide,2000,74
+  Apr 7,Question,What's eating your lettuce?,2000,129
+  Apr 7,Urgency,Act before the slugs do,2000,56
+  Mar 17,control,Spring bulbs,1400,52
+  Mar 17,Emoji,Spring bulbs 🌷,1400,88
+  Apr 21,control,Frost warning,1300,79
+  Apr 21,Emoji,Frost warning 🥶,1300,44
+  May 5,control,Balcony gardens,600,22
+  May 5,Name,"A balcony garden for you, \{name}",600,29
+  """

@@ -1,5 +1,5 @@
 // The chart's words and numbers.
-import ./analysis { Analysis }
+import ./analysis { Analysis, Idea }
 import ./axis { Axis }
 import ./counts { Counts }
 import ./disagreement { Disagreement, Extreme }
@@ -43,6 +43,10 @@ pub fn idea_verdict(interval: Interval) -> Str {
     :loser => "Hurts"
     :unclear => "Unclear"
   }
+}
+
+pub fn idea_caveat(idea: Idea) -> Str? {
+  if idea.disagreement is none { none } else { "on average" }
 }
 
 pub fn summary(analysis: Analysis) -> Text {

@@ -10,6 +10,13 @@ cmp original.csv in.csv
 test "$status" = 1
 grep -q "would overwrite the file that it's made from" error.txt
 
+# Nor does the table.
+status=0
+"$PROGRAM" - --csv -o in.csv < in.csv 2> error.txt || status=$?
+cmp original.csv in.csv
+test "$status" = 1
+grep -q "the table would overwrite" error.txt
+
 # Any other file is replaced, by the chart that the named input gives.
 echo old > chart.svg
 "$PROGRAM" - -o chart.svg < in.csv
