@@ -164,7 +164,7 @@ fn ideas_in(tests: [Test]) -> List<Text> {
 
 // Bonferroni's adjustment shares the chance of error among both ends of every interval. It holds
 // however the intervals depend on each other, as they do through shared controls and pooling.
-fn adjusted_tail(confidence: Confidence, interval_count: Int) -> Tail {
+pub fn adjusted_tail(confidence: Confidence, interval_count: Int) -> Tail {
   require interval_count >= 2
 
   // The chances at all the ends add up to what the confidence leaves, apart from float rounding.

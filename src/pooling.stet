@@ -108,14 +108,21 @@ fn Trial.weight(self) -> F64 {
   1.0 / (1.0 / F64(@variants.recipients) + 1.0 / F64(@control.recipients))
 }
 
-// A weighted average of the trials' own differences. Subtracting the totals' rates would instead
-// credit an idea for having been sent to more people in a good week (Simpson's paradox).
 pub fn Pool.difference(self, tail: Tail) -> Difference {
   require not @trials.is_empty()
   claim never panics except [numerics.beta_fraction]
 
-  variants = weighted_sample(@trials.map(trial => (trial.variants, trial.weight())))
-  control = weighted_sample(@trials.map(trial => (trial.control, trial.weight())))
+  difference_of(@trials, tail)
+}
+
+// A weighted average of the trials' own differences. Subtracting the totals' rates would instead
+// credit an idea for having been sent to more people in a good week (Simpson's paradox).
+pub fn difference_of(trials: [Trial], tail: Tail) -> Difference {
+  require not trials.is_empty()
+  claim never panics except [numerics.beta_fraction]
+
+  variants = weighted_sample(trials.map(trial => (trial.variants, trial.weight())))
+  control = weighted_sample(trials.map(trial => (trial.control, trial.weight())))
   Difference.between(variants, control, tail)
 }
 

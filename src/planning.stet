@@ -1,0 +1,54 @@
+// Works out how many further tests would settle an idea.
+import ./analysis { Analysis, Idea, adjusted_tail }
+import ./counts { Counts, max_recipients }
+import ./experiments { Test }
+import ./intervals { Interval, Points }
+import ./pooling { Pool, Trial }
+
+pub const max_tests = 100
+
+pub type Gain = Points where 0.01 <= it <= 100, "must be from 0.01 to 100"
+
+// The smallest gain that's worth having, and the recipients in each group of a future test.
+pub data Goal { worth: Gain, group: Int } where 1 <= group <= max_recipients
+
+// The median size of the tests' controls, or the lower of the two in the middle.
+pub fn median_control(tests: [Test]) -> Int {
+  require not tests.is_empty()
+
+  sizes = tests.map(test => test.control.counts.recipients).sorted()
+  sizes[(sizes.size - 1) / 2]
+}
+
+// The fewest further tests that would make the idea's interval narrower than the worthwhile gain.
+pub fn fewest_tests(analysis: Analysis, idea: Idea, goal: Goal) -> Int? {
+  // A test can widen the interval, since it's one more comparison and shifts the pooled rate. So a
+  // binary search could miss the fewest.
+  for added in 1..=longest_plan(analysis, goal.group) {
+    interval = forecast(analysis, idea, goal.group, added)
+    if interval.high - interval.low < goal.worth { return added }
+  }
+
+  none
+}
+
+// The most tests that a plan may have, without taking the file past its limit on recipients.
+pub fn longest_plan(analysis: Analysis, group: Int) -> Int {
+  min(max_tests, (max_recipients - analysis.recipients) / (2 * group))
+}
+
+// The idea's interval if the file had this many more of its tests, each with one variant.
+fn forecast(analysis: Analysis, idea: Idea, group: Int, added: Int) -> Interval {
+  counts = planned_counts(idea.pool, group)
+  planned = List.filled(added, Trial { test_name: "Planned", variants: counts, control: counts })
+  tail = adjusted_tail(analysis.confidence, analysis.interval_count + added)
+  pooling.difference_of(idea.pool.trials + planned, tail).interval()
+}
+
+// A group that clicks at the rate of both totals together, rounded up to a whole click.
+fn planned_counts(pool: Pool, group: Int) -> Counts {
+  both = counts.total([pool.variants, pool.control])
+  clicks = group.mul_div(both.clicks, both.recipients, :ceiling)
+    else panic("a group has no more clicks than recipients")
+  Counts { clicks, recipients: group }
+}
