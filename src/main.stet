@@ -6,22 +6,29 @@ import ./analysis { Confidence }
 import ./chart
 import ./experiments
 import ./idea_table
+import ./planning { Gain, Goal }
+
+type GroupSize = Int where 1 <= it <= 1_000_000_000, "must be from 1 to a billion"
 
 // Charts subject line tests as an SVG, from a CSV file with the columns test, idea, subject,
 // recipients and clicks. Each test has one row whose idea is "control".
 data Options {
-  file: cli.FileOrDash,                // the CSV file, or - for standard input
-  out: cli.File?,                      // save the chart or table here instead of printing it
-  confidence: Confidence = 95,         // how sure to be that all the intervals hold at once
+  file: cli.FileOrDash,  // the CSV file, or - for standard input
+  out: cli.File?,  // save the chart or table here instead of printing it
+  confidence: Confidence = 95,  // how sure to be that all the intervals hold at once
   title: Text = "Subject line tests",  // the chart's heading
-  csv: Bool,                           // give a table of the ideas instead of the chart
-}
+  csv: Bool,  // give a table of the ideas instead of the chart
+  worth: Gain?,  // give advice, if this is the smallest gain worth having
+  group: GroupSize?,  // the size of a future test's groups (the median control's by default)
+} where group is none or worth is not none, "--group needs --worth"
 
 Options is cli.Cli {
   file as "FILE",
   out as "-o --out FILE",
   confidence as "--confidence PERCENT",
-  title as "--title TEXT"
+  title as "--title TEXT",
+  worth as "--worth POINTS",
+  group as "--group N"
 }
 
 // Reads the file, or else standard input, unless that's where the output is to be saved.
@@ -52,8 +59,18 @@ fn run(options: Options) {
   text = bytes.utf8()
     else fail experiments.InputError { message: "the file isn't UTF-8; export it as \"CSV UTF-8\"" }
 
-  results = analysis.analyze(experiments.parse(text), options.confidence)
-  output = if options.csv { idea_table.write(results) } else { chart.draw(results, options.title) }
+  tests = experiments.parse(text)
+  results = analysis.analyze(tests, options.confidence)
+  goal = options.worth.map(worth => {
+    Goal { worth, group: options.group else planning.median_control(tests) }
+  })
+
+  output = if options.csv {
+    idea_table.write(results, goal)
+  } else {
+    chart.draw(results, options.title)
+  }
+
   io.save_or_print(out_path, add => add(output))
 }
 

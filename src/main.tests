@@ -207,3 +207,127 @@ test "the table is saved whole or not at all, and never over its input" with sce
     check_all_or_nothing("in.csv --csv -o ideas.csv")
   })
 }
+
+test "each idea gets advice, with plans for groups like the median control" with scenarios {
+  with_tool(() => {
+    expect table_rows(five_ideas, "--worth 1 --csv") == [
+      "Question,2.56,0.96,4.19,Helps,Adopt,,",
+      "Number,0.30,-1.28,1.87,Unclear,Test more,23,1300",
+      "Urgency,-0.90,-2.60,0.78,Unclear,Drop,,",
+      "Emoji,0.04,-1.71,1.78,Unclear on average,Look closer,,",
+      "Name,1.17,-2.40,4.79,Unclear,Test more,28,1300",
+    ]
+  })
+}
+
+test "plans follow the group size and the confidence" with scenarios {
+  with_tool(() => {
+    expect table_rows(five_ideas, "--worth 1.5 --group 4000 --confidence 90 --csv") == [
+      "Question,2.56,1.08,4.06,Helps,Adopt,,",
+      "Number,0.30,-1.16,1.75,Unclear,Test more,2,4000",
+      "Urgency,-0.90,-2.47,0.65,Unclear,Drop,,",
+      "Emoji,0.04,-1.58,1.65,Unclear on average,Look closer,,",
+      "Name,1.17,-2.13,4.51,Unclear,Test more,3,4000",
+    ]
+  })
+}
+
+test "an idea with a note keeps its advice only if every variant bears it out" with scenarios {
+  with_tool(() => {
+    rows = """
+      T1,control,Digest 1,40000,1600
+      T1,Question,Got slugs?,40000,2000
+      T1,Urgency,Act now,40000,1400
+      T1,Emoji,Digest 1 🌷,40000,2800
+      T1,Number,5 traps,40000,2000
+      T1,Name,"Hello, \{name}",40000,2000
+      T2,control,Digest 2,40000,1600
+      T2,Question,Who ate it?,40000,2800
+      T2,Urgency,Last chance,40000,920
+      T2,Emoji,Digest 2 🥶,40000,1600
+      T2,Number,9 weeds,40000,1000
+      T2,Name,"For you, \{name}",40000,1992
+      """
+
+    expect table_rows(header + rows, "--worth 1 --csv") == [
+      "Question,2.00,1.67,2.33,Helps on average,Adopt,,",
+      "Urgency,-1.10,-1.37,-0.83,Hurts on average,Drop,,",
+      "Emoji,1.50,1.18,1.82,Helps on average,Look closer,,",
+      "Number,-0.25,-0.54,0.04,Unclear on average,Look closer,,",
+      "Name,0.99,0.68,1.30,Helps,Adopt,,",
+    ]
+  })
+}
+
+test "a small help is dropped, and an upper end right at the gain isn't" with scenarios {
+  with_tool(() => {
+    rows = """
+      T1,control,Digest 1,200000,8000
+      T1,Emoji,Digest 1 🌷,200000,8600
+      T2,control,Digest 2,3000,120
+      T2,Number,5 traps,3000,117
+      """
+
+    expect table_rows(header + rows, "--worth 1.19 --csv")
+      == ["Emoji,0.30,0.14,0.46,Helps,Drop,,", "Number,-0.10,-1.39,1.19,Unclear,Test more,5,3000"]
+  })
+}
+
+test "an idea with no clicks gets a plan, and a very unclear one is out of reach" with scenarios {
+  with_tool(() => {
+    rows = """
+      Lapsed 1,control,We saved you a seat,150,0
+      Lapsed 1,"Say ""sorry"", briefly",Sorry we missed you,150,0
+      New 1,control,Welcome,40,12
+      New 1,Name,"Welcome, \{name}",40,15
+      """
+
+    expect table_rows(header + rows, "--worth 1 --csv") == [
+      `"Say ""sorry"", briefly",0.00,-3.33,3.33,Unclear,Test more,34,40`,
+      "Name,7.50,-20.01,33.92,Unclear,Out of reach,,",
+    ]
+  })
+}
+
+test "the default group may be larger than --group allows" with scenarios {
+  with_tool(() => {
+    rows = "May,control,News,2000000000,500000000\nMay,Q,Ready?,1000,250\n"
+    expect table_rows(header + rows, "--worth 1 --csv")[0].ends_with(",Test more,1,2000000000")
+  })
+}
+
+test "the gain is from 0.01 to 100, and the group from 1 to a billion" with scenarios {
+  with_tool(() => {
+    for options in ["0.01", "100", "1 --group 1", "1 --group 1000000000"] {
+      expect table_rows(five_ideas, "--csv --worth {options}").size == 5
+    }
+
+    for worth in ["0", "-1", "0.005", "1.234", "100.01", "1%", "lots"] {
+      result = run_command("in.csv --worth {worth} --group 1000")
+      expect result.exit_code == 2 and result.stdout == ""
+      expect result.stderr.contains("--worth") and not result.stderr.contains("--group")
+    }
+
+    for group in ["0", "-1", "1.5", "1,000", "1000000001", "99999999999999999999"] {
+      result = run_command("in.csv --worth 1 --group {group}")
+      expect result.exit_code == 2 and result.stdout == ""
+      expect result.stderr.contains("--group") and not result.stderr.contains("--worth")
+    }
+  })
+}
+
+test "a group without a gain is refused" with scenarios {
+  with_tool(() => {
+    rows = """
+      T1,control,Digest 1,200000,8000
+      T1,Emoji,Digest 1 🌷,200000,8600
+      T2,control,Digest 2,3000,120
+      T2,Number,5 traps,3000,117
+      """
+
+    write_file("tests.csv", header + rows)
+    for options in ["--group 1000 --csv", "--group 1000"] {
+      expect run_command("tests.csv {options}") == refused(2, "--group needs --worth (see --help)")
+    }
+  })
+}

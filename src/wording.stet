@@ -1,4 +1,5 @@
 // The chart's words and numbers.
+import ./advice { Advice }
 import ./analysis { Analysis, Idea }
 import ./axis { Axis }
 import ./counts { Counts }
@@ -47,6 +48,14 @@ pub fn idea_verdict(interval: Interval) -> Str {
 
 pub fn idea_caveat(idea: Idea) -> Str? {
   if idea.disagreement is none { none } else { "on average" }
+}
+
+pub table advice_label(advice: Advice) -> Str {
+  :drop         => "Drop"
+  :adopt        => "Adopt"
+  :test_more(_) => "Test more"
+  :out_of_reach => "Out of reach"
+  :look_closer  => "Look closer"
 }
 
 pub fn summary(analysis: Analysis) -> Text {
