@@ -5,6 +5,7 @@ import ./analysis { Analysis, Comparison, Idea }
 import ./axis { Axis }
 import ./counts { Counts }
 import ./intervals { Interval, Verdict }
+import ./planning { Goal }
 import ./plot { Plot }
 import ./svg { Font, ink, muted, paper }
 import ./wording
@@ -13,6 +14,7 @@ const margin = 32.0
 const gap = 22.0
 const row_height = 38.0
 const heading_height = 30.0
+const section_gap = 14.0
 const min_subject_width = 260.0
 const max_subject_width = 480.0
 const plot_width = 440.0
@@ -21,6 +23,7 @@ const band_color = "#eef1f4"
 const rule_color = "#dfe3e8"
 const warning_color = "#7a4f01"
 const warning_band_color = "#fff4d6"
+const advice_band_color = "#eaf2fc"
 
 table color_of(verdict: Verdict) -> Str {
   :winner  => "#0b7a5e"
@@ -80,12 +83,17 @@ fn Columns.fitting(ideas: [Idea]) -> Columns {
 // The page is drawn from the top down, and `y` is where its next part goes.
 type Page { columns: Columns, y: F64, parts: List<Html> = [] }
 
-pub fn draw(analysis: Analysis, title: Str) -> Text {
+pub fn draw(analysis: Analysis, title: Str, goal: Goal? = none) -> Text {
   var page = Page { columns: Columns.fitting(analysis.ideas), y: margin }
   page.add_title(title)
   page.add_paragraph("summary", wording.summary(analysis), :lead, ink)
   page.add_column_headings()
-  for idea in analysis.ideas { page.add_idea(idea) }
+  for idea in analysis.ideas {
+    page.add_idea(idea)
+    if goal is some(asked) { page.add_advice(wording.advice_line(analysis, idea, asked)) }
+    page.y += section_gap
+  }
+
   footnotes = wording.footnotes(analysis, page.columns.plot.axis)
   for note in footnotes { page.add_paragraph("footnote", note, :small, muted) }
 
@@ -234,8 +242,10 @@ fn Page.add_idea(edit self, idea: Idea) {
     note = wording.disagreement_note(found)
     @add_paragraph("disagreement", note, :body, warning_color, warning_band_color)
   }
+}
 
-  @y += 14.0
+fn Page.add_advice(edit self, line: Str) {
+  @add_paragraph("advice", line, :body, ink, advice_band_color)
 }
 
 fn origin_of(row: Comparison) -> Text { "{row.test_name}, against “{row.control.subject}”" }

@@ -352,3 +352,44 @@ test "a chart has a dot for each variant, and the footnote just when one is holl
   expect paragraphs(chart, "footnote").has(hollow_footnote)
     == dots.any(dot => attribute(dot, "fill") == "#ffffff")
 }
+
+fn advised_chart(tests: [Test], worth: planning.Gain, group: Int = 1300) -> Text {
+  draw(analysis.analyze(tests, 95), "Title", Goal { worth, group })
+}
+
+const unsettled = "it could still be no gain, or a worthwhile one."
+
+test "each idea's advice gives its reason, and any plan" {
+  expect paragraphs(advised_chart(experiments.parse(samples.five_ideas), 2), "advice") == [
+    "Adopt: it clearly helps, and the gain may be worth having.",
+    "Drop: even the top of its interval is below the worthwhile gain.",
+    "Drop: even the top of its interval is below the worthwhile gain.",
+    "Look closer: its results disagree, so the average may hide what works.",
+    "Test more: {unsettled} 6 more tests of 1,300 a group should settle it.",
+  ]
+  expect paragraphs(advised_chart(three_ideas()[2..], 1, 50_000), "advice")
+    == ["Test more: {unsettled} 1 more test of 50,000 a group should settle it."]
+}
+
+test "an idea that's out of reach is told which limit it met, and what to try" {
+  (group, limit) = each(
+    (40, "40 a group wouldn't settle it in 100 tests or fewer"),
+    (
+      5_000_000_000,
+      "5,000,000,000 a group wouldn't settle it within the file's limit on recipients",
+    ),
+  )
+
+  expect paragraphs(advised_chart(three_ideas()[2..], 0.01, group), "advice")
+    == ["Out of reach: {unsettled} Testing with {limit}. Try larger groups or a larger gain."]
+}
+
+test "advice comes under each diamond and any note, and only when it's asked for" {
+  classes = advised_chart(three_ideas(), 1)
+    .lines()
+    .filter_map(line => line.strip_prefix("<g class=\"")?.cut('"').0)
+    .filter(class => class is "idea" | "pooled" | "disagreement" | "advice")
+  expect classes.join(" ")
+    == "idea pooled disagreement advice idea pooled advice idea pooled advice"
+  expect rows(chart_of(three_ideas()), "advice").is_empty()
+}

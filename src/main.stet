@@ -68,7 +68,7 @@ fn run(options: Options) {
   output = if options.csv {
     idea_table.write(results, goal)
   } else {
-    chart.draw(results, options.title)
+    chart.draw(results, options.title, goal)
   }
 
   io.save_or_print(out_path, add => add(output))

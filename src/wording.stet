@@ -1,10 +1,11 @@
 // The chart's words and numbers.
-import ./advice { Advice }
+import ./advice { Advice, advise }
 import ./analysis { Analysis, Idea }
 import ./axis { Axis }
 import ./counts { Counts }
 import ./disagreement { Disagreement, Extreme }
 import ./intervals { Interval, Points }
+import ./planning { Goal }
 
 pub fn signed(points: Points) -> Text {
   if points > 0 { "+{points}" } else if points < 0 { "−{points.abs()}" } else { "{points}" }
@@ -99,6 +100,31 @@ pub fn disagreement_note(found: Disagreement) -> Text {
 fn mention(extreme: Extreme) -> Text {
   variant = if extreme.subject is some(subject) { " for “{subject}”" } else { "" }
   "{signed(extreme.estimate)}{variant} in “{extreme.test_name}”"
+}
+
+pub fn advice_line(analysis: Analysis, idea: Idea, goal: Goal) -> Text {
+  advice = advise(analysis, idea, goal)
+  unsettled = "it could still be no gain, or a worthwhile one."
+  groups = "{goal.group.with_commas()} a group"
+  reason: Text = match advice {
+    :drop => "even the top of its interval is below the worthwhile gain."
+    :adopt => "it clearly helps, and the gain may be worth having."
+    :test_more(tests) =>
+      "{unsettled} {tests.with_noun("more test", "more tests")} of {groups} should settle it."
+    :out_of_reach => {
+      limit = if planning.longest_plan(analysis, goal.group) < planning.max_tests {
+        "within the file's limit on recipients"
+      } else {
+        "in {planning.max_tests} tests or fewer"
+      }
+
+      "{unsettled} Testing with {groups} wouldn't settle it {limit}."
+        + " Try larger groups or a larger gain."
+    }
+    :look_closer => "its results disagree, so the average may hide what works."
+  }
+
+  "{advice_label(advice)}: {reason}"
 }
 
 pub fn footnotes(analysis: Analysis, axis: Axis) -> List<Text> {
