@@ -4,7 +4,7 @@ import unicode/wrapping
 import ./analysis { Analysis, Comparison, Idea }
 import ./axis { Axis }
 import ./counts { Counts }
-import ./intervals { Interval, Verdict }
+import ./intervals { Interval, Points, Verdict }
 import ./planning { Goal }
 import ./plot { Plot }
 import ./svg { Font, ink, muted, paper }
@@ -89,12 +89,12 @@ pub fn draw(analysis: Analysis, title: Str, goal: Goal? = none) -> Text {
   page.add_paragraph("summary", wording.summary(analysis), :lead, ink)
   page.add_column_headings()
   for idea in analysis.ideas {
-    page.add_idea(idea)
+    page.add_idea(idea, goal?.worth)
     if goal is some(asked) { page.add_advice(wording.advice_line(analysis, idea, asked)) }
     page.y += section_gap
   }
 
-  footnotes = wording.footnotes(analysis, page.columns.plot.axis)
+  footnotes = wording.footnotes(analysis, page.columns.plot.axis, goal?.worth)
   for note in footnotes { page.add_paragraph("footnote", note, :small, muted) }
 
   width = svg.px(page.columns.page_width)
@@ -227,7 +227,7 @@ fn Page.add_column_headings(edit self) {
   @add(cells, row_height + 2.0)
 }
 
-fn Page.add_idea(edit self, idea: Idea) {
+fn Page.add_idea(edit self, idea: Idea, worth: Points?) {
   heading = [
     @band(heading_height, band_color),
     svg.fitted_text(margin, @y + 20.0, idea.name, :heading, ink, @columns.control_right - margin),
@@ -235,7 +235,12 @@ fn Page.add_idea(edit self, idea: Idea) {
   ]
 
   @add_group("idea", heading, heading_height)
-  @add(@columns.plot.grid(@y, @y + row_height * F64(idea.comparisons.size + 1)), 0.0)
+  bottom = @y + row_height * F64(idea.comparisons.size + 1)
+  @add(@columns.plot.grid(@y, bottom), 0.0)
+  if worth is some(gain) and @columns.plot.worth_line(gain, @y, bottom) is some(line) {
+    @add([line], 0.0)
+  }
+
   for row in idea.comparisons { @add_comparison(row) }
   @add_pool(idea)
   if idea.disagreement is some(found) {

@@ -269,15 +269,17 @@ table Outcome | clicks: Int | recipients: Int {
 type Outcomes = List<Outcome> where 1 <= it.size <= 4
 type Design = List<Outcomes> where 1 <= it.size <= 3
 
-fn chart_of_design(design: Design) -> Text {
+fn tests_of_design(design: Design) -> List<Test> {
   var tests = List<Test>()
   for at, outcomes in design {
     variants = outcomes.map(outcome => ("Q", out_of(outcome.clicks, outcome.recipients)))
     tests.push(sample_test("T{at}", out_of(100, 2000), variants))
   }
 
-  chart_of(tests)
+  tests
 }
+
+fn chart_of_design(design: Design) -> Text { chart_of(tests_of_design(design)) }
 
 // A variant's row in the table, and the words that a note would use for it.
 data Printed { low: F64, high: F64, mention: Text }
@@ -392,4 +394,42 @@ test "advice comes under each diamond and any note, and only when it's asked for
   expect classes.join(" ")
     == "idea pooled disagreement advice idea pooled advice idea pooled advice"
   expect rows(chart_of(three_ideas()), "advice").is_empty()
+}
+
+fn dashed_lines(chart: Str) -> List<Text> {
+  tags(chart, "line").filter(line => line.contains("stroke-dasharray"))
+}
+
+test "every section has a dashed line at the gain, and a footnote explains it" {
+  chart = advised_chart(experiments.parse(samples.five_ideas), 2)
+  ticks = tags(chart, "text").filter(tag => tag.ends_with(">+2")).map(tick => x_of(tick))
+  expect ticks.size == 5 and dashed_lines(chart).map(line => x_of(line, "x1")) == ticks
+  expect paragraphs(chart, "footnote").has(
+    "The worthwhile gain is +2.00 percentage points, at the dashed line. Plans assume today's click"
+      + " rates, and take each idea alone."
+  )
+}
+
+test "a gain beyond the scale has no line, and its footnote says so" {
+  chart = advised_chart(three_ideas(), 50)
+  expect dashed_lines(chart).is_empty()
+  expect paragraphs(chart, "footnote").has(
+    "The worthwhile gain is +50.00 percentage points, which is beyond the scale. Plans assume"
+      + " today's click rates, and take each idea alone."
+  )
+}
+
+test "asking for advice changes no number, verdict, note or scale" (
+  design: Design,
+  worth: planning.Gain,
+) {
+  plain = chart_of_design(design)
+  advised = advised_chart(tests_of_design(design), worth)
+  for class in ["summary", "idea", "variant", "pooled", "disagreement"] {
+    expect rows(advised, class) == rows(plain, class)
+  }
+
+  footnotes = rows(advised, "footnote")
+  expect footnotes[..footnotes.size - 1] == rows(plain, "footnote")
+  expect dashed_lines(plain).is_empty()
 }

@@ -87,9 +87,9 @@ const one_send_as_two_tests = """
   """
 
 // The chart of a file that has to be accepted.
-fn saved_chart(text: Str) -> Text {
+fn saved_chart(text: Str, options: Str = "") -> Text {
   write_file("tests.csv", text)
-  expect run_command("tests.csv -o chart.svg") == CommandResult {}
+  expect run_command("tests.csv {options} -o chart.svg") == CommandResult {}
   read_file("chart.svg") else panic("the chart should have been saved")
 }
 
@@ -329,5 +329,17 @@ test "a group without a gain is refused" with scenarios {
     for options in ["--group 1000 --csv", "--group 1000"] {
       expect run_command("tests.csv {options}") == refused(2, "--group needs --worth (see --help)")
     }
+  })
+}
+
+test "the saved chart has the advice, and a dashed line in each section" with scenarios {
+  with_tool(() => {
+    chart = saved_chart(five_ideas, "--worth 2")
+    labels = chart.lines()
+      .filter(line => line.starts_with(`<g class="advice">`))
+      .filter_map(line => line.cut(':').0.cut_last('>').1)
+    expect labels.join(", ") == "Adopt, Drop, Drop, Look closer, Test more"
+    expect chart.contains(" 6 more tests of 1,300 a group ")
+    expect chart.count("stroke-dasharray") == 5
   })
 }

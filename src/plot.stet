@@ -6,6 +6,7 @@ import ./svg { ink, muted, paper, px }
 import ./wording
 
 const grid_color = "#e8ebef"
+const worth_color = "#2563b0"
 const dot_radius = 3.5
 const hollow_inset = 6.0  // This keeps a hollow dot clear of the arrow, which starts at the edge.
 const diamond_half_height = 8.0
@@ -30,6 +31,11 @@ pub fn Plot.grid(self, top: F64, bottom: F64) -> List<Html> {
   @axis.ticks().map(tick => {
     svg.line((@x(tick), top), (@x(tick), bottom), if tick == 0 { ink } else { grid_color })
   })
+}
+
+pub fn Plot.worth_line(self, worth: Points, top: F64, bottom: F64) -> Html? {
+  if not @axis.has(worth) { return none }
+  svg.dashed_line((@x(worth), top), (@x(worth), bottom), worth_color)
 }
 
 pub fn Plot.dot_and_bar(self, interval: Interval, y: F64, color: Str) -> Html {

@@ -74,3 +74,10 @@ test "every bar has one dot, which is solid at its estimate or else hollow insid
     }
   }
 }
+
+test "the worthwhile gain is a dashed line, as far as the edge of the scale" {
+  (worth, x): (Points, Int) = each((0.5, 155), (10, 250))
+  line = plot.worth_line(worth, 10.0, 40.0)?.xml() else panic("it's on the scale")
+  expect line.contains("x1=\"{x}\" y1=\"10\" x2=\"{x}\" y2=\"40\"") and line.contains("dasharray")
+  expect plot.worth_line(10.01, 10.0, 40.0) is none
+}

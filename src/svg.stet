@@ -45,6 +45,12 @@ pub fn line(from: (F64, F64), to: (F64, F64), color: Str, width: F64 = 1.0) -> H
     """
 }
 
+pub fn dashed_line(from: (F64, F64), to: (F64, F64), color: Str) -> Html {
+  """
+    <line x1="{px(from.0)}" y1="{px(from.1)}" x2="{px(to.0)}" y2="{px(to.1)}" stroke="{color}" stroke-width="1.5" stroke-dasharray="5 4"/>
+    """
+}
+
 pub fn rect(x: F64, y: F64, width: F64, height: F64, color: Str) -> Html {
   """
     <rect x="{px(x)}" y="{px(y)}" width="{px(width)}" height="{px(height)}" fill="{color}"/>

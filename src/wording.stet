@@ -127,7 +127,7 @@ pub fn advice_line(analysis: Analysis, idea: Idea, goal: Goal) -> Text {
   "{advice_label(advice)}: {reason}"
 }
 
-pub fn footnotes(analysis: Analysis, axis: Axis) -> List<Text> {
+pub fn footnotes(analysis: Analysis, axis: Axis, worth: Points?) -> List<Text> {
   confidence = "{analysis.confidence}".without_trailing_zeros()
   var notes: List<Text> = [
     "A dot is a variant's click rate minus its control's, and a diamond pools an idea's tests."
@@ -146,6 +146,14 @@ pub fn footnotes(analysis: Analysis, axis: Axis) -> List<Text> {
 
   if analysis.ideas.any(idea => idea.comparisons.any(row => not axis.has(row.interval.estimate))) {
     notes.push("A hollow dot lies beyond that edge of the scale. The table has its value.")
+  }
+
+  if worth is some(gain) {
+    mark = if axis.has(gain) { "at the dashed line" } else { "which is beyond the scale" }
+    notes.push(
+      "The worthwhile gain is {signed(gain)} percentage points, {mark}. Plans assume today's click"
+        + " rates, and take each idea alone."
+    )
   }
 
   notes
