@@ -27,6 +27,18 @@ def make_rows(sizes):
     return rows
 
 
+def make_steady_rows():
+    """Ideas that differ in their click rate, lift, consistency and number of tests."""
+    rows = []
+    for at, idea in enumerate(IDEAS):
+        clicks, lift, swing = 1000 if at % 6 == 0 else 80, at % 5 * 8, 50 if at % 7 == 0 else 0
+        for test in range(at + 1):
+            name = f"{idea}.{test}"
+            rows.append((name, "control", f"{name} plain", 2000, clicks))
+            rows.append((name, idea, f"{name} new", 2000, clicks + lift + test % 2 * swing))
+    return rows
+
+
 def number(text):
     return float(text.replace("−", "-"))
 
@@ -131,12 +143,27 @@ def check_legible(chart, scale):
     assert bottom < float(chart.get("height"))
 
 
-def check_chart(rows):
-    """Charts these rows and checks the picture, and returns the fills of its dots."""
+def run(rows, *options):
     with open("tests.csv", "w", newline="", encoding="utf-8") as file:
         csv.writer(file).writerows([("test", "idea", "subject", "recipients", "clicks")] + rows)
-    subprocess.run([os.environ["PROGRAM"], "tests.csv", "-o", "chart.svg"], check=True, timeout=120)
-    chart = ElementTree.parse("chart.svg").getroot()
+    command = [os.environ["PROGRAM"], "tests.csv", "-o", "output", *options]
+    subprocess.run(command, check=True, timeout=120)
+
+
+def chart_of(rows, *options):
+    run(rows, *options)
+    return ElementTree.parse("output").getroot()
+
+
+def table_of(rows, *options):
+    run(rows, "--csv", *options)
+    with open("output", newline="", encoding="utf-8") as file:
+        return list(csv.reader(file))[1:]
+
+
+def check_chart(rows, *options):
+    """Charts these rows and checks the picture, and returns the fills of its dots."""
+    chart = chart_of(rows, *options)
 
     controls = {row[0]: row for row in rows if row[1] == "control"}
     undrawn = {row[2]: row for row in rows if row[1] != "control"}
@@ -168,6 +195,49 @@ def check_chart(rows):
     return {dot.get("fill") for dot in chart.iter(SVG + "circle")}
 
 
+def expected_advice(low, high, advantages, has_note, worth):
+    """The advice that a section's printed numbers allow, without working out a plan."""
+    advice = "Drop" if high < worth else "Adopt" if low > 0 else None
+    is_borne_out = {"Drop": max(advantages) < worth, "Adopt": min(advantages) > 0, None: False}
+    if has_note and not is_borne_out[advice]:
+        return {"Look closer"}
+    return {advice} if advice else {"Test more", "Out of reach"}
+
+
+def check_advice(rows, worth):
+    """Checks each section's advice, dashed line and table row, and returns the table."""
+    chart, table = chart_of(rows, "--worth", str(worth)), table_of(rows, "--worth", str(worth))
+    dashed = [line for line in chart.findall(SVG + "line") if line.get("stroke-dasharray")]
+    assert len(dashed) == len(table) == len(children(chart, "advice")) == len(IDEAS)
+    sections = zip(table, dashed)
+    for group in chart.findall(SVG + "g"):
+        cells = texts(group)
+        if group.get("class") == "idea":
+            idea, scale = cells[0], Scale(list(child(group, "ticks")))
+            advantages, has_note = [], False
+            row, line = next(sections)
+            assert scale.shows(line.get("x1"), worth) and scale.shows(line.get("x2"), worth)
+        elif group.get("class") == "variant":
+            advantages.append(number(cells[6]))
+        elif group.get("class") == "pooled":
+            low, high = map(number, cells[5].split(" to "))
+            printed = [f"{value:.2f}" for value in (number(cells[4]), low, high)]
+            assert row[:5] == [idea, *printed, " ".join(cells[6:])], cells
+        elif group.get("class") == "disagreement":
+            has_note = True
+        elif group.get("class") == "advice":
+            advice, tests, size = row[5:]
+            assert advice in expected_advice(low, high, advantages, has_note, worth), row
+            assert cells[0].startswith(advice + ": "), cells
+            assert bool(tests) == bool(size) == (advice == "Test more"), row
+            assert not tests or f" {tests} more test" in cells[0], cells
+
+        if group.get("class") in ("variant", "pooled"):
+            y = float(group.find(SVG + "text").get("y"))
+            assert float(line.get("y1")) < y < float(line.get("y2")), cells
+    return table
+
+
 def main():
     # So many tiny groups stretch the scale over every possible advantage.
     assert check_chart(make_rows([1, 20, 300, 800, 2000, 5000])) == {GREEN, RED, GRAY}
@@ -180,6 +250,13 @@ def main():
         for idea, clicks in (("control", control_clicks), (IDEAS[1], size - control_clicks))
     ]
     assert check_chart(make_rows([800, 2000, 5000]) + tiny_tests) == {GREEN, RED, GRAY, WHITE}
+
+    # With advice, the picture still passes every check.
+    assert check_chart(make_rows([800, 2000, 5000]), "--worth", "0.5") >= {GREEN, RED, GRAY}
+
+    advice = {row[5] for row in check_advice(make_steady_rows(), 0.55)}
+    assert advice == {"Drop", "Adopt", "Test more", "Out of reach", "Look closer"}, advice
+    check_advice(make_rows([800, 2000, 5000]), 0.5)
 
 
 main()
