@@ -1,10 +1,38 @@
 // Decides what the team should do next with an idea.
 import ./analysis { Analysis, Idea }
+import ./intervals { Points }
 import ./planning { Goal }
 
 pub type Advice = drop | adopt | test_more(tests: Int) | out_of_reach | look_closer
 
 pub fn advise(analysis: Analysis, idea: Idea, goal: Goal) -> Advice {
+  spec has_note = idea.disagreement is not none
+  spec is_too_small = idea.interval.high < goal.worth
+  spec helps = idea.interval.low > 0
+
+  claim (result is :drop)
+    == (is_too_small
+      and (not has_note or every row in idea.comparisons { row.interval.estimate < goal.worth }))
+  claim (result is :adopt)
+    == (helps
+      and not is_too_small
+      and (not has_note or every row in idea.comparisons { row.interval.estimate > 0 }))
+  claim (result is :look_closer) == (has_note and result is not :drop | :adopt)
+  claim if result is :test_more(tests) { planning.fewest_tests(analysis, idea, goal) == tests }
+  claim if result is :out_of_reach { planning.fewest_tests(analysis, idea, goal) is none }
+
+  // Nothing is given up while it may be worth having, or taken up while it may do no good.
+  claim every possible: Points {
+    if idea.interval.low <= possible <= idea.interval.high {
+      (possible < goal.worth or result is not :drop) and (possible > 0 or result is not :adopt)
+    }
+  }
+
+  // More tests are only considered while the interval holds both zero and the worthwhile gain.
+  claim if result is :test_more(_) | :out_of_reach {
+    idea.interval.low <= 0 and goal.worth <= idea.interval.high
+  }
+
   // An average can hide what works, so where results disagree, every variant has to bear it out.
   is_agreed = idea.disagreement is none
   if idea.interval.high < goal.worth {

@@ -20,8 +20,26 @@ pub fn median_control(tests: [Test]) -> Int {
   sizes[(sizes.size - 1) / 2]
 }
 
+spec fn is_allowed(analysis: Analysis, group: Int, added: Int) -> Bool {
+  1 <= added <= 100 and analysis.recipients + 2 * group * added <= 1_000_000_000_000
+}
+
+spec fn width(interval: Interval) -> Points { interval.high - interval.low }
+
 // The fewest further tests that would make the idea's interval narrower than the worthwhile gain.
 pub fn fewest_tests(analysis: Analysis, idea: Idea, goal: Goal) -> Int? {
+  claim if result is some(tests) {
+    is_allowed(analysis, goal.group, tests)
+      and width(forecast(analysis, idea, goal.group, tests)) < goal.worth
+  }
+
+  // No fewer would do, and if there's no plan, then no number that's allowed would.
+  claim every fewer in 1..(result else 101) {
+    if is_allowed(analysis, goal.group, fewer) {
+      width(forecast(analysis, idea, goal.group, fewer)) >= goal.worth
+    }
+  }
+
   // A test can widen the interval, since it's one more comparison and shifts the pooled rate. So a
   // binary search could miss the fewest.
   for added in 1..=longest_plan(analysis, goal.group) {
@@ -47,6 +65,11 @@ fn forecast(analysis: Analysis, idea: Idea, group: Int, added: Int) -> Interval 
 
 // A group that clicks at the rate of both totals together, rounded up to a whole click.
 fn planned_counts(pool: Pool, group: Int) -> Counts {
+  spec clicked = pool.variants.clicks + pool.control.clicks
+  spec sent = pool.variants.recipients + pool.control.recipients
+  claim result.recipients == group
+  claim (result.clicks - 1) * sent < group * clicked <= result.clicks * sent
+
   both = counts.total([pool.variants, pool.control])
   clicks = group.mul_div(both.clicks, both.recipients, :ceiling)
     else panic("a group has no more clicks than recipients")
