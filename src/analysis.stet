@@ -98,6 +98,7 @@ pub fn analyze(tests: [Test], confidence: Confidence) -> Analysis {
   // The adjustment counts every bar and diamond, and every one of them gets it.
   claim result.confidence == confidence
   claim result.interval_count == result.ideas.sum(idea => idea.comparisons.size + 1)
+  claim result.interval_count == tests.sum(test => test.variants.size) + result.ideas.size
   claim every idea in result.ideas {
     has_intervals_at(idea, adjusted_tail(confidence, result.interval_count))
   }

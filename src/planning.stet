@@ -1,5 +1,7 @@
 // Works out how many further tests would settle an idea.
-import ./analysis { Analysis, Idea, adjusted_tail }
+part proofs/planning
+
+import ./analysis { Analysis, Confidence, Idea, adjusted_tail, analyze }
 import ./counts { Counts, max_recipients }
 import ./experiments { Test }
 import ./intervals { Interval, Points }
@@ -57,10 +59,14 @@ pub fn longest_plan(analysis: Analysis, group: Int) -> Int {
 
 // The idea's interval if the file had this many more of its tests, each with one variant.
 fn forecast(analysis: Analysis, idea: Idea, group: Int, added: Int) -> Interval {
-  counts = planned_counts(idea.pool, group)
-  planned = List.filled(added, Trial { test_name: "Planned", variants: counts, control: counts })
   tail = adjusted_tail(analysis.confidence, analysis.interval_count + added)
-  pooling.difference_of(idea.pool.trials + planned, tail).interval()
+  pooling.difference_of(with_planned(idea.pool, group, added), tail).interval()
+}
+
+fn with_planned(pool: Pool, group: Int, added: Int) -> List<Trial> {
+  each_group = planned_counts(pool, group)
+  trial = Trial { test_name: "Planned", variants: each_group, control: each_group }
+  pool.trials + List.filled(added, trial)
 }
 
 // A group that clicks at the rate of both totals together, rounded up to a whole click.

@@ -1,4 +1,3 @@
-import ./analysis { Confidence, analyze }
 import ./samples { five_ideas, out_of, sample_test }
 
 fn plan_for(tests: [Test], worth: Gain, group: Int, confidence: Confidence = 95) -> Int? {

@@ -126,6 +126,27 @@ pub fn difference_of(trials: [Trial], tail: Tail) -> Difference {
   Difference.between(variants, control, tail)
 }
 
+// Trials with the same counts pool alike, whatever their tests are called.
+pub proof fn names_are_ignored(first: [Trial], second: [Trial], tail: Tail) {
+  require first.size == second.size and not first.is_empty()
+  require every at, trial in first {
+    trial.variants == second[at].variants and trial.control == second[at].control
+  }
+
+  claim if difference_of(first, tail) returns one {
+    if difference_of(second, tail) returns other { identical(one, other) }
+  }
+
+  prove identical(
+    first.map(trial => (trial.variants, trial.weight())),
+    second.map(trial => (trial.variants, trial.weight())),
+  )
+  prove identical(
+    first.map(trial => (trial.control, trial.weight())),
+    second.map(trial => (trial.control, trial.weight())),
+  )
+}
+
 // The groups' weighted rate, with the size of a single group that would be as precise (Korn and
 // Graubard). It's the smaller of the size that the weights give, and the size that the clicks' own
 // variance gives.
