@@ -70,6 +70,7 @@ fn find_copied_control(tests: [Test]) -> (Text, Text)? {
 
   var first_tests = Map<(Text, Group), Int>()
   for at, test in tests {
+    // A copy among the earlier tests would have ended the search.
     invariant not has_copied_control(tests[..at])
     invariant every done in 0..at {
       every tried in tests[done].variants {

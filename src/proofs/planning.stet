@@ -67,12 +67,6 @@ proof fn trials_are_appended(
   }
 
   prove pooling.tests_of(idea, planned) == planned
-  prove pooling.tests_of(idea, tests + planned) == pooling.tests_of(idea, tests) + planned
-  prove every test in planned { pooling.variants_of(idea, test) == test.variants }
-}
-
-spec fn is_tried(idea: Str, tests: [Test]) -> Bool {
-  tests.any(test => test.variants.any(variant => variant.idea == idea))
 }
 
 spec fn are_ideas_of(ideas: [Idea], tests: [Test]) -> Bool {
@@ -98,13 +92,6 @@ proof fn no_idea_is_added(
   }
 
   claim before.size == after.size
-
-  prove every one in before { is_tried(one.name, tests) }
-  prove every one in before { is_tried(one.name, tests + planned) }
-  prove every one in after { is_tried(one.name, tests + planned) }
-  prove every one in after { is_tried(one.name, tests) or one.name == idea.name }
-  prove every one in before { after.any(other => other.name == one.name) }
-  prove every one in after { before.any(other => other.name == one.name) }
 
   pigeonhole(before, one => one.name, after.map(one => one.name))
   pigeonhole(after, one => one.name, before.map(one => one.name))
