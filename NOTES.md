@@ -1,7 +1,9 @@
 # Notes
 
 ## Open questions
-None.
+- **Should the table guard against names that a spreadsheet takes for formulas?** An idea such as
+  "+1 emoji" or "=SUM(A1)" is written as it is, since the ticket wants names whole. A `'` in front
+  would stop a spreadsheet from running it, but would change the name for other programs.
 
 ## Rules that must always hold
 1. A variant is called a winner only when its adjusted interval lies wholly above zero.

@@ -2,11 +2,14 @@
 
 Turns a newsletter's subject line tests into one SVG. Each variant's advantage over its control is a
 dot with an uncertainty bar, each idea's tests are pooled into a diamond, and a table beside them
-gives the numbers and a verdict. A note marks each idea whose tests or variants disagree.
+gives the numbers and a verdict. A note marks each idea whose tests or variants disagree. It
+can also advise on what to do next with each idea, and list the ideas in a CSV table.
 
     stet build -o tmp/subject-lines
     tmp/subject-lines examples/newsletter.csv -o tmp/chart.svg
     tmp/subject-lines - --confidence 90 --title "Spring tests" < examples/newsletter.csv > tmp/spring.svg
+    tmp/subject-lines examples/newsletter.csv --worth 1 -o tmp/advice.svg
+    tmp/subject-lines examples/newsletter.csv --worth 1 --group 4000 --csv
 
 The confidence is 95% unless you choose another. The command exits with 1 if it refuses the input,
 naming the line at fault, and with 2 for a wrong option or a file that can't be read or written.
@@ -29,6 +32,38 @@ Two stray quotes make one cell of all the rows between them. So a row is refused
 the five columns has a line break with visible text on both sides. A break at a cell's start or end
 is dropped, and other columns may hold breaks. Stray quotes that leave only such breaks aren't
 caught, so two in a column of remarks can still swallow the rows between them.
+
+## Advice
+`--worth POINTS` turns advice on. It's the smallest gain in click rate that's worth having, from 0.01
+to 100 percentage points, with two decimals at most. The chart marks it with a dashed line, if it's
+on the scale. Under each diamond goes the first of these that fits its printed interval:
+
+1. **Drop**, if its upper end is below that gain, even if the idea "Helps".
+2. **Adopt**, if it "Helps".
+3. **Test more**, if it has a plan.
+4. **Out of reach**.
+
+An idea with a disagreement note gets **Look closer** instead, and no plan. It keeps "Drop" only if
+every variant's printed advantage is below the gain, and "Adopt" only if every one is above zero.
+
+A plan is the fewest further tests, from 1 to 100, that would make the idea's printed interval
+narrower than the gain, so that it can't hold both that and zero. Each planned test has one variant
+and its own control, of `--group N` recipients each, from 1 to a billion. By default that's the
+median of the tests' controls, or the lower of two middle ones. Both groups are taken to click at the
+rate of the pooled row's two totals together, rounded up to a whole click. Each test is one more
+comparison, and a plan can't take the file past a trillion recipients. Each idea is planned alone, so
+following several plans at once, or getting other click rates, can take more tests.
+
+## The table
+`--csv` prints a row for each idea in place of the chart, or saves them with `-o`.
+
+    idea,advantage,low,high,verdict,advice,tests,group
+    Number,0.30,-1.28,1.87,Unclear,Test more,23,1300
+    Emoji,0.04,-1.71,1.78,Unclear on average,Look closer,,
+
+The last two cells are filled only for "Test more", and without `--worth` the advice is empty too.
+Names are written as they are, so a spreadsheet may take one that starts with `=`, `+`, `-` or `@`
+for a formula.
 
 ## The statistics
 - **A bar** joins the two click rates' exact (Clopper-Pearson) limits by Newcombe's square-and-add
@@ -74,6 +109,11 @@ Proved:
 - In a file that's accepted, no idea's total has two controls with the same subject, recipients and
   clicks. The search for copies finds one only when two tests of one idea have such controls. That
   subjects which look the same are read the same is only tested.
+- An idea is dropped only when its interval lies wholly below the worthwhile gain, and adopted only
+  when it lies wholly above zero. Each idea gets exactly the advice that the rules above give it.
+- Adding a plan's tests to the end of the file's makes that idea's interval narrower than the gain,
+  and no fewer would. An idea is out of reach only if no number that's allowed would. Counting the
+  file's recipients, for that limit, is only tested.
 
 Checked on every run, where a failure would stop the command with no chart:
 - The series behind the exact limits converges, and a rounded estimate lies inside its interval.
@@ -89,9 +129,12 @@ Only tested:
 - Cochran's Q, with cases just on each side of p = 0.05. So it's only tested that tests which agree
   seldom get a note, and that a note names the right two.
 - That a note about variants names the right two, and the words of each note.
-- The summary and the footnotes, and that a chart is saved whole, even in a crash, and not over its
-  input.
+- The summary and the footnotes, and that a chart or table is saved whole, even in a crash, and not
+  over its input.
+- The options, the default group size, the words of the advice, the dashed line and the table's
+  cells. That asking for advice or the table changes no interval or verdict is also only tested,
+  though the analysis is never given those options.
 - The drawing, with each verdict's color, the headings of the columns and of the plot's two sides,
-  and the line at zero. A script reads two charts of 5,000 variants back, and checks that each
+  and the line at zero. A script reads three charts of 5,000 variants back, and checks that each
   appears once, with its counts, verdict and color, and that each mark is on its row at the printed
   numbers. A dot that's beyond the scale has to be hollow, and just inside that edge.
