@@ -111,9 +111,9 @@ Proved:
   subjects which look the same are read the same is only tested.
 - An idea is dropped only when its interval lies wholly below the worthwhile gain, and adopted only
   when it lies wholly above zero. Each idea gets exactly the advice that the rules above give it.
-- Adding a plan's tests to the end of the file's makes that idea's interval narrower than the gain,
-  and no fewer would. An idea is out of reach only if no number that's allowed would. Counting the
-  file's recipients, for that limit, is only tested.
+- Adding a plan's tests after the file's own makes that idea's interval narrower than the gain, and
+  no fewer would. An idea is out of reach only if no plan within the limits would. Counting the
+  file's recipients, for the limit of a trillion, is only tested.
 
 Checked on every run, where a failure would stop the command with no chart:
 - The series behind the exact limits converges, and a rounded estimate lies inside its interval.
