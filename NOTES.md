@@ -1,19 +1,21 @@
 # Notes
 
 ## Open questions
-- **Should the table guard against names that a spreadsheet takes for formulas?** An idea such as
-  "+1 emoji" or "=SUM(A1)" is written as it is, since the ticket wants names whole. A `'` in front
-  would stop a spreadsheet from running it, but would change the name for other programs.
+- **Should a merge that would pool a copied control be refused?** Two tests with no idea in common
+  may have controls with the same subject, recipients and clicks. Merging their ideas would count
+  what may be one group twice, against rule 3. So that run is refused with exit code 1, as the file
+  would be if it had been retagged by hand, and the team does have to edit its export. Counting the
+  control once instead would be a guess that the two tests were one send.
 
 ## Rules that must always hold
 1. A variant is called a winner only when its adjusted interval lies wholly above zero.
 2. If no subject line makes any difference, a chart at 95% confidence crowns something at most one
    time in twenty, however many tests it has.
 3. A control group that several variants share is counted once in pooled totals. One that's repeated
-   under several test names never counts twice in a pooled total either.
+   under several test names never counts twice in a pooled total either, even after a merge.
 4. A test with no clicks still gets an interval with real width.
-5. Every variant in the file is on the chart once, under its idea. A row that can't be right stops
-   the command, and is never skipped or guessed at.
+5. Every variant in the file is on the chart once, under its idea or the one that it was merged
+   into. A row that can't be right stops the command, and is never skipped or guessed at.
 6. The picture says what the table says: each dot, bar and diamond is on its own row, in its
    verdict's color, and at its numbers as far as the scale reaches. The headings name the side that
    did better. Every variant has exactly one dot, which is solid only when it's at its printed
@@ -25,6 +27,7 @@
 9. Adding a plan's tests to the file makes that idea's interval narrower than the worthwhile gain,
    and no fewer would.
 10. Asking for advice or the table never changes an interval or a verdict.
+11. A merge loses no variant and repeats none, and each keeps its own test's control.
 
 ## Other rules that a user would notice
 - Every bar and diamond on the chart is one family of comparisons. So adding a test to the file
@@ -65,6 +68,9 @@
 - "Out of reach" says so when the file's limit on recipients left room for fewer than 100 tests.
 - A worthwhile gain at the very edge of the scale gets its dashed line. The footnote says when the
   gain is beyond the scale.
+- A mistake in the `--merge` values themselves is reported before the file is read. A name that
+  isn't an idea is reported only once the file is accepted, and is quoted with any spaces around it.
+- The footnotes for merges come after all the others.
 - `--title` has no effect on the table.
 - The chart or table is saved whole or not at all, and never over its input, whether that's named or
   given with `<`. A pipe hides its source, so `cat in.csv | subject-lines - -o in.csv` can't be
