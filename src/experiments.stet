@@ -39,6 +39,9 @@ pub spec fn has_copied_control(tests: [Test]) -> Bool {
   }
 }
 
+pub const copied_control_hint = "if that was one send, use one test name and one control row, or"
+  + " else give the controls different subjects, such as by adding the date"
+
 // Returns the tests in the order that the file first names them.
 pub fn parse(text: Str) -> List<Test> {
   claim if succeeds { not has_copied_control(result) }
@@ -56,8 +59,7 @@ pub fn parse(text: Str) -> List<Test> {
     fail error_on(
       max(control_line(rows_by_test, first), control_line(rows_by_test, second)),
       "tests \"{first}\" and \"{second}\" have an idea in common, and controls with the same"
-        + " subject, recipients and clicks; if that was one send, use one test name and one control"
-        + " row, or else give the controls different subjects, such as by adding the date",
+        + " subject, recipients and clicks; {copied_control_hint}",
     )
   }
 
@@ -65,7 +67,7 @@ pub fn parse(text: Str) -> List<Test> {
 }
 
 // Returns the names of two tests that tried one idea against the same control.
-fn find_copied_control(tests: [Test]) -> (Text, Text)? {
+pub fn find_copied_control(tests: [Test]) -> (Text, Text)? {
   claim (result is not none) == has_copied_control(tests)
 
   var first_tests = Map<(Text, Group), Int>()
