@@ -150,7 +150,7 @@ pub fn analyze(tests: [Test], confidence: Confidence) -> Analysis {
 }
 
 // In the order that the tests first try them.
-fn ideas_in(tests: [Test]) -> List<Text> {
+pub fn ideas_in(tests: [Test]) -> List<Text> {
   claim result.all_distinct(name => name)
   claim every test in tests {
     every variant in test.variants { result.has(variant.idea) }

@@ -20,7 +20,7 @@ fn error_on(line: Int, problem: Str) -> InputError {
 const columns: List<Text> = ["test", "idea", "subject", "recipients", "clicks"]
 
 // What a control group has in place of an idea.
-const control_tag = "control"
+pub const control_tag = "control"
 
 // All that an empty row can hold, whichever separator the file has.
 const padding = ascii_set(",;\t| ")
@@ -107,9 +107,7 @@ type Sheet { reader: csv.Reader, headings: List<Text> }
 
 fn Sheet.open(text: Str) -> Sheet {
   var reader = csv.reader(text, guess_separator(text)), headings = List<Text>()
-  if next_filled_row(edit reader) {
-    headings = reader.row.map(heading => unicode.name_key(tidy(heading)))
-  }
+  if next_filled_row(edit reader) { headings = reader.row.map(heading => key_of(heading)) }
 
   for column in columns {
     match headings.count(heading => heading == column) {
@@ -189,6 +187,9 @@ type Spellings { by_key: Map<Text, Text> = Map() }
 fn Spellings.first_used(edit self, name: Str) -> Text {
   @by_key.get_or_insert(unicode.name_key(name), name)
 }
+
+// Two names are the same if their keys are, however they were typed.
+pub fn key_of(name: Str) -> Text { unicode.name_key(tidy(name)) }
 
 // Cells that look the same on the chart should be the same. So runs of spaces become one, accents
 // take one form, and invisible characters go, unless they're part of a letter or an emoji.

@@ -6,6 +6,7 @@ import ./analysis { Confidence }
 import ./chart
 import ./experiments
 import ./idea_table
+import ./merging
 import ./planning { Gain, Goal }
 
 type GroupSize = Int where 1 <= it <= 1_000_000_000, "must be from 1 to a billion"
@@ -20,6 +21,7 @@ data Options {
   csv: Bool,  // give a table of the ideas instead of the chart
   worth: Gain?,  // give advice, if this is the smallest gain worth having
   group: GroupSize?,  // the size of a future test's groups (the median control's by default)
+  merges: List<cli.AnyText>,  // count the variants tagged OLD under the idea NEW
 } where group is none or worth is not none, "--group needs --worth"
 
 Options is cli.Cli {
@@ -28,7 +30,8 @@ Options is cli.Cli {
   confidence as "--confidence PERCENT",
   title as "--title TEXT",
   worth as "--worth POINTS",
-  group as "--group N"
+  group as "--group N",
+  merges as "--merge OLD=NEW"
 }
 
 // Reads the file, or else standard input, unless that's where the output is to be saved.
@@ -54,12 +57,15 @@ fn refuse_overwriting(input: io.Stat, out_path: Path?, output_name: Str) {
 }
 
 fn run(options: Options) {
+  given_merges = merging.parse(options.merges.map(value => value.text()))
   out_path = options.out?.path()
   bytes = read_input(options.file.path(), out_path, if options.csv { "table" } else { "chart" })
   text = bytes.utf8()
     else fail experiments.InputError { message: "the file isn't UTF-8; export it as \"CSV UTF-8\"" }
 
-  tests = experiments.parse(text)
+  as_tagged = experiments.parse(text)
+  merges = merging.respell(given_merges, as_tagged)
+  tests = merging.apply(as_tagged, merges)
   results = analysis.analyze(tests, options.confidence)
   goal = options.worth.map(worth => {
     Goal { worth, group: options.group else planning.median_control(tests) }
@@ -79,6 +85,7 @@ fn main() -> u8 {
   run(options) catch e {
     return match e {
       experiments.InputError(problem) => report(1, problem.message)
+      merging.MergeError(problem) => report(2, problem.message)
       io.Error(problem) => report(2, problem.unquoted())
     }
   }

@@ -343,3 +343,90 @@ test "the saved chart has the advice, and a dashed line in each section" with sc
     expect chart.count("stroke-dasharray") == 5
   })
 }
+
+const drifted_tags = header + """
+  Jan 6,control,January checklist,1200,44
+  Jan 6,Questions,Is your garden ready?,1200,62
+  Jan 6,Number,7 jobs for January,1200,49
+  Feb 3,control,Pruning fruit trees,1500,57
+  Feb 3,Ask a question,Which branch goes first?,1500,79
+  Mar 17,control,Spring bulbs,1400,52
+  Mar 17,Emoji,Spring bulbs 🌷,1400,88
+  Apr 7,control,Slug guide,2000,74
+  Apr 7,Q,What's eating your lettuce?,2000,101
+  Apr 21,control,Frost warning,1300,79
+  Apr 21,Emojis,Frost warning 🥶,1300,44
+  """
+
+test "a merged idea has one row, and is one comparison" with scenarios {
+  with_tool(() => {
+    expect table_rows(drifted_tags, "--merge 'Questions=Ask a question' --csv") == [
+      "Ask a question,1.48,-0.15,3.13,Unclear,,,",
+      "Number,0.42,-1.91,2.75,Unclear,,,",
+      "Emoji,2.57,0.19,5.00,Helps,,,",
+      "Q,1.35,-0.53,3.25,Unclear,,,",
+      "Emojis,-2.69,-5.16,-0.28,Hurts,,,",
+    ]
+  })
+}
+
+test "several ideas may be merged into one, ignoring case and extra spaces" with scenarios {
+  with_tool(() => {
+    merges = "--merge 'questions = ASK A  QUESTION' --merge 'q=Ask a question'"
+    expect table_rows(drifted_tags, "{merges} --worth 1 --csv") == [
+      "Ask a question,1.43,0.22,2.64,Helps,Adopt,,",
+      "Number,0.42,-1.88,2.73,Unclear,Test more,22,1400",
+      "Emoji,2.57,0.21,4.98,Helps,Adopt,,",
+      "Emojis,-2.69,-5.13,-0.31,Hurts,Drop,,",
+    ]
+  })
+}
+
+test "a merged idea's note, advice and plan come from all its variants" with scenarios {
+  with_tool(() => {
+    merges = "--merge Emojis=Emoji --merge 'Ask a question=Q'"
+    expect table_rows(drifted_tags, "{merges} --worth 1.5 --group 2000 --csv") == [
+      "Questions,1.50,-0.92,3.96,Unclear,Test more,7,2000",
+      "Number,0.42,-1.88,2.73,Unclear,Test more,6,2000",
+      "Q,1.40,-0.01,2.82,Unclear,Test more,5,2000",
+      "Emoji,0.04,-1.65,1.72,Unclear on average,Look closer,,",
+    ]
+  })
+}
+
+test "a merge may name an idea that starts with a dash" with scenarios {
+  with_tool(() => {
+    expect table_rows(drifted_tags.replace(",Q,", ",-ish,"), "--merge -ish=Number --csv")
+      == table_rows(drifted_tags, "--merge Q=Number --csv")
+  })
+}
+
+test "a wrong merge is refused as a wrong option" with scenarios {
+  with_tool(() => {
+    write_file("tests.csv", drifted_tags)
+    expect run_command("tests.csv --merge 'Qestions=Ask a question' --csv")
+      == refused(2, `--merge names "Qestions", which isn't an idea in the file`)
+    expect run_command("tests.csv --merge Q=Questions --merge 'Questions=Ask a question' --csv")
+      == refused(2, `--merge has "Questions" as both an OLD and a NEW`)
+    expect run_command("tests.csv --merge Number=Control --csv")
+      == refused(2, `--merge can't take "Control", which marks a control group`)
+    for file in ["tests.csv", "gone.csv"] {
+      expect run_command("{file} --merge Emojis --csv")
+        == refused(2, `--merge takes OLD=NEW, not "Emojis"`)
+    }
+  })
+}
+
+test "a merge that would count a copied control twice is refused" with scenarios {
+  with_tool(() => {
+    _ = saved_chart(header + one_send_as_two_tests.replace("Question,Who", "Q,Who"))
+    unmerged = read_file("chart.svg")
+    expect run_command("tests.csv --merge Q=Question -o chart.svg") == refused(
+      1,
+      `--merge gives tests "Apr7-A" and "Apr7-B" an idea in common, and their controls have the`
+        + " same subject, recipients and clicks; if that was one send, use one test name and one"
+        + " control row, or else give the controls different subjects, such as by adding the date",
+    )
+    expect read_file("chart.svg") == unmerged
+  })
+}

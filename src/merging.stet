@@ -1,8 +1,61 @@
 // Joins ideas that were tagged under two names, before anything is worked out from the tests.
-import ./experiments { InputError, Test, Variant, copied_control_hint }
+import ./analysis
+import ./experiments { InputError, Test, Variant, control_tag, copied_control_hint, key_of }
 
 // The variants tagged with the old name join the idea that has the new one.
 pub data Merge { old_name: Text, new_name: Text }
+
+pub data MergeError { message: Text }
+
+fn refusal(problem: Str) -> MergeError { MergeError { message: "--merge {problem}" } }
+
+// Reads the values of --merge, and keeps their names as they were given.
+pub fn parse(values: [Text]) -> List<Merge> {
+  merges = values.map(value => parse_value(value))
+  new_keys = Set.of(merges.map(merge => key_of(merge.new_name)))
+  var old_keys = Set<Text>()
+  for merge in merges {
+    key = key_of(merge.old_name)
+    if new_keys.has(key) {
+      fail refusal("has \"{merge.old_name}\" as both an OLD and a NEW")
+    }
+
+    if not old_keys.add(key) { fail refusal("has \"{merge.old_name}\" as OLD twice") }
+  }
+
+  merges
+}
+
+fn parse_value(value: Str) -> Merge {
+  (old_name, some(new_name)) = value.cut('=') else fail refusal("takes OLD=NEW, not \"{value}\"")
+  for name in [old_name, new_name] {
+    key = key_of(name)
+    if key.is_empty() {
+      fail refusal("needs a name on each side of the = in \"{value}\"")
+    }
+
+    if key == control_tag {
+      fail refusal("can't take \"{name}\", which marks a control group")
+    }
+  }
+
+  Merge { old_name, new_name }
+}
+
+// Returns the same merges, with their names as the file first spells them.
+pub fn respell(merges: [Merge], tests: [Test]) -> List<Merge> {
+  spellings = Map.of(analysis.ideas_in(tests), idea => (key_of(idea), idea))
+  merges.map(merge => {
+    Merge {
+      old_name: spelling_of(merge.old_name, spellings),
+      new_name: spelling_of(merge.new_name, spellings),
+    }
+  })
+}
+
+fn spelling_of(name: Str, spellings: Map<Text, Text>) -> Text {
+  spellings.get(key_of(name)) else fail refusal("names \"{name}\", which isn't an idea in the file")
+}
 
 // The merges' names have to be spelled as the tests spell them.
 pub fn apply(tests: [Test], merges: [Merge]) -> List<Test> {
