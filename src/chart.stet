@@ -5,6 +5,7 @@ import ./analysis { Analysis, Comparison, Idea }
 import ./axis { Axis }
 import ./counts { Counts }
 import ./intervals { Interval, Points, Verdict }
+import ./merging { Merge }
 import ./planning { Goal }
 import ./plot { Plot }
 import ./svg { Font, ink, muted, paper }
@@ -83,7 +84,7 @@ fn Columns.fitting(ideas: [Idea]) -> Columns {
 // The page is drawn from the top down, and `y` is where its next part goes.
 type Page { columns: Columns, y: F64, parts: List<Html> = [] }
 
-pub fn draw(analysis: Analysis, title: Str, goal: Goal? = none) -> Text {
+pub fn draw(analysis: Analysis, title: Str, goal: Goal? = none, merges: [Merge] = []) -> Text {
   var page = Page { columns: Columns.fitting(analysis.ideas), y: margin }
   page.add_title(title)
   page.add_paragraph("summary", wording.summary(analysis), :lead, ink)
@@ -94,7 +95,7 @@ pub fn draw(analysis: Analysis, title: Str, goal: Goal? = none) -> Text {
     page.y += section_gap
   }
 
-  footnotes = wording.footnotes(analysis, page.columns.plot.axis, goal?.worth)
+  footnotes = wording.footnotes(analysis, page.columns.plot.axis, goal?.worth, merges)
   for note in footnotes { page.add_paragraph("footnote", note, :small, muted) }
 
   width = svg.px(page.columns.page_width)

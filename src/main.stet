@@ -74,7 +74,7 @@ fn run(options: Options) {
   output = if options.csv {
     idea_table.write(results, goal)
   } else {
-    chart.draw(results, options.title, goal)
+    chart.draw(results, options.title, goal, merges)
   }
 
   io.save_or_print(out_path, add => add(output))

@@ -430,3 +430,37 @@ test "a merge that would count a copied control twice is refused" with scenarios
     expect read_file("chart.svg") == unmerged
   })
 }
+
+// The first text in each of the chart's groups of this class.
+fn labels_of(chart: Str, class: Str) -> List<Text> {
+  groups = chart.lines().filter(line => line.starts_with("<g class=\"{class}\">"))
+  groups.filter_map(line => line.cut_text("</text>").0.cut_last('>').1).map(label => "{label}")
+}
+
+test "the chart has a section for each joined idea, and a footnote for each merge" with scenarios {
+  with_tool(() => {
+    merges = "--merge 'Questions=Ask a question' --merge 'Q=Ask a question' --merge Emojis=Emoji"
+    chart = saved_chart(drifted_tags, merges)
+    expect labels_of(chart, "idea") == ["Ask a question", "Number", "Emoji"]
+    expect has_texts(chart, ["242 / 4,700", "175 / 4,700", "3 variants in 3 tests"])
+    expect chart.contains(" widened for 9 comparisons ")
+    expect labels_of(chart, "footnote").filter(note => note.contains("tagged")) == [
+      "“Ask a question” includes the variants tagged “Questions”.",
+      "“Ask a question” includes the variants tagged “Q”.",
+      "“Emoji” includes the variants tagged “Emojis”.",
+    ]
+    expect not saved_chart(drifted_tags).contains("tagged")
+  })
+}
+
+test "merges' footnotes come last, in the order given, with the file's spellings" with scenarios {
+  with_tool(() => {
+    merges = "--merge EMOJIS=emoji --merge 'q&a = number' --merge questions=EMOJI"
+    chart = saved_chart(drifted_tags.replace(",Q,", ",Q&A,"), "{merges} --worth 1")
+    expect labels_of(chart, "footnote").last_items(3) == [
+      "“Emoji” includes the variants tagged “Emojis”.",
+      "“Number” includes the variants tagged “Q&amp;A”.",
+      "“Emoji” includes the variants tagged “Questions”.",
+    ]
+  })
+}

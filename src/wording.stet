@@ -5,6 +5,7 @@ import ./axis { Axis }
 import ./counts { Counts }
 import ./disagreement { Disagreement, Extreme }
 import ./intervals { Interval, Points }
+import ./merging { Merge }
 import ./planning { Goal }
 
 pub fn signed(points: Points) -> Text {
@@ -127,7 +128,7 @@ pub fn advice_line(analysis: Analysis, idea: Idea, goal: Goal) -> Text {
   "{advice_label(advice)}: {reason}"
 }
 
-pub fn footnotes(analysis: Analysis, axis: Axis, worth: Points?) -> List<Text> {
+pub fn footnotes(analysis: Analysis, axis: Axis, worth: Points?, merges: [Merge]) -> List<Text> {
   confidence = "{analysis.confidence}".without_trailing_zeros()
   var notes: List<Text> = [
     "A dot is a variant's click rate minus its control's, and a diamond pools an idea's tests."
@@ -154,6 +155,10 @@ pub fn footnotes(analysis: Analysis, axis: Axis, worth: Points?) -> List<Text> {
       "The worthwhile gain is {signed(gain)} percentage points, {mark}. Plans assume today's click"
         + " rates, and take each idea alone."
     )
+  }
+
+  for merge in merges {
+    notes.push("“{merge.new_name}” includes the variants tagged “{merge.old_name}”.")
   }
 
   notes
