@@ -238,6 +238,27 @@ def check_advice(rows, worth):
     return table
 
 
+def check_merges(rows):
+    """Checks that merging drifted tags gives these rows' own chart and table, and the footnotes."""
+    rng = random.Random(2)
+    drifted = [
+        (test, idea if idea == "control" else idea + rng.choice(["", " again", " <too>"]), *rest)
+        for test, idea, *rest in rows
+    ]
+    merges = [(idea + ending, idea) for idea in IDEAS for ending in (" again", " <too>")]
+    rng.shuffle(merges)
+    options = [f"--merge={old.upper()}={new.lower()}" for old, new in merges]
+    assert table_of(drifted, "--worth", "0.5", *options) == table_of(rows, "--worth", "0.5")
+
+    merged, plain = chart_of(drifted, *options), chart_of(rows)
+    check_legible(merged, Scale(list(child(child(merged, "idea"), "ticks"))))
+    body, footnotes = merged[: len(plain)], merged[len(plain) :]
+    assert list(map(ElementTree.tostring, body)) == list(map(ElementTree.tostring, plain))
+    assert [texts(note) for note in footnotes] == [
+        [f"“{new}” includes the variants tagged “{old}”."] for old, new in merges
+    ]
+
+
 def main():
     # So many tiny groups stretch the scale over every possible advantage.
     assert check_chart(make_rows([1, 20, 300, 800, 2000, 5000])) == {GREEN, RED, GRAY}
@@ -257,6 +278,8 @@ def main():
     advice = {row[5] for row in check_advice(make_steady_rows(), 0.55)}
     assert advice == {"Drop", "Adopt", "Test more", "Out of reach", "Look closer"}, advice
     check_advice(make_rows([800, 2000, 5000]), 0.5)
+
+    check_merges(make_rows([800, 2000, 5000]))
 
 
 main()
