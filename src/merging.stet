@@ -57,10 +57,56 @@ fn spelling_of(name: Str, spellings: Map<Text, Text>) -> Text {
   spellings.get(key_of(name)) else fail refusal("names \"{name}\", which isn't an idea in the file")
 }
 
+// The name that a variant with this idea ends up under.
+spec fn joined_name(idea: Text, merges: [Merge]) -> Text {
+  if merges.last_where(merge => merge.old_name == idea) is some(merge) {
+    merge.new_name
+  } else {
+    idea
+  }
+}
+
+// The test has the same control and the same variants in the same order, each under its joined
+// name.
+spec fn is_retagged(before: Test, after: Test, merges: [Merge]) -> Bool {
+  after.name == before.name
+    and after.control == before.control
+    and after.variants.size == before.variants.size
+    and every at, variant in before.variants {
+      after.variants[at].group == variant.group
+        and after.variants[at].idea == joined_name(variant.idea, merges)
+    }
+}
+
+spec fn would_join_one_control(first: Test, second: Test, merges: [Merge]) -> Bool {
+  first.control == second.control and first.variants.any(one => {
+    second.variants.any(other => joined_name(one.idea, merges) == joined_name(other.idea, merges))
+  })
+}
+
+spec fn would_join_a_copy(tests: [Test], merges: [Merge]) -> Bool {
+  any later in 0..tests.size {
+    any earlier in 0..later { would_join_one_control(tests[earlier], tests[later], merges) }
+  }
+}
+
 // The merges' names have to be spelled as the tests spell them.
 pub fn apply(tests: [Test], merges: [Merge]) -> List<Test> {
-  new_names = Map.of(merges, merge => (merge.old_name, merge.new_name))
+  // No variant is lost or repeated, and each keeps its own test's control.
+  claim if succeeds {
+    result.size == tests.size and every at, test in tests { is_retagged(test, result[at], merges) }
+  }
+
+  claim if succeeds and merges.is_empty() { result == tests }
+
+  // No total counts a copied control twice, and nothing else is refused.
+  claim if succeeds { not experiments.has_copied_control(result) }
+  claim fails == would_join_a_copy(tests, merges)
+
+  new_names = new_names_in(merges)
   merged = tests.map(test => retag(test, new_names))
+  prove every at, test in tests { is_retagged(test, merged[at], merges) }
+  proof copies_after_retagging(tests, merged, merges)
 
   // Tests may have matching controls while they have no idea in common, and a merge can end that.
   if experiments.find_copied_control(merged) is some((first, second)) {
@@ -73,10 +119,38 @@ pub fn apply(tests: [Test], merges: [Merge]) -> List<Test> {
   merged
 }
 
+fn new_names_in(merges: [Merge]) -> Map<Text, Text> {
+  claim every idea: Text { (result.get(idea) else idea) == joined_name(idea, merges) }
+
+  var new_names = Map<Text, Text>()
+  for at, merge in merges {
+    invariant every idea: Text {
+      (new_names.get(idea) else idea) == joined_name(idea, merges[..at])
+    }
+
+    new_names[merge.old_name] = merge.new_name
+  }
+
+  new_names
+}
+
 fn retag(test: Test, new_names: Map<Text, Text>) -> Test {
   variants = test.variants.map(variant => {
     Variant { idea: new_names.get(variant.idea) else variant.idea, group: variant.group }
   })
 
   Test { name: test.name, control: test.control, variants }
+}
+
+proof fn copies_after_retagging(tests: [Test], merged: [Test], merges: [Merge]) {
+  require merged.size == tests.size
+  require every at, test in tests { is_retagged(test, merged[at], merges) }
+  claim experiments.has_copied_control(merged) == would_join_a_copy(tests, merges)
+
+  prove every later in 0..tests.size {
+    every earlier in 0..later {
+      experiments.would_pool_one_control(merged[earlier], merged[later])
+        == would_join_one_control(tests[earlier], tests[later], merges)
+    }
+  }
 }
