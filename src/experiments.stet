@@ -28,7 +28,7 @@ const padding = ascii_set(",;\t| ")
 data Row { line: Int, test_name: Text, idea: Text, group: Group }
 
 // Pooling an idea that both tests tried would count what may be one group twice.
-pub spec fn would_pool_one_control(first: Test, second: Test) -> Bool {
+spec fn would_pool_one_control(first: Test, second: Test) -> Bool {
   first.control == second.control
     and first.variants.any(one => second.variants.any(other => one.idea == other.idea))
 }

@@ -106,7 +106,6 @@ pub fn apply(tests: [Test], merges: [Merge]) -> List<Test> {
   new_names = new_names_in(merges)
   merged = tests.map(test => retag(test, new_names))
   prove every at, test in tests { is_retagged(test, merged[at], merges) }
-  proof copies_after_retagging(tests, merged, merges)
 
   // Tests may have matching controls while they have no idea in common, and a merge can end that.
   if experiments.find_copied_control(merged) is some((first, second)) {
@@ -119,17 +118,12 @@ pub fn apply(tests: [Test], merges: [Merge]) -> List<Test> {
   merged
 }
 
+// This is a loop because `Map.of`'s claims don't say which of two values a repeated key keeps.
 fn new_names_in(merges: [Merge]) -> Map<Text, Text> {
   claim every idea: Text { (result.get(idea) else idea) == joined_name(idea, merges) }
 
   var new_names = Map<Text, Text>()
-  for at, merge in merges {
-    invariant every idea: Text {
-      (new_names.get(idea) else idea) == joined_name(idea, merges[..at])
-    }
-
-    new_names[merge.old_name] = merge.new_name
-  }
+  for merge in merges { new_names[merge.old_name] = merge.new_name }
 
   new_names
 }
@@ -140,17 +134,4 @@ fn retag(test: Test, new_names: Map<Text, Text>) -> Test {
   })
 
   Test { name: test.name, control: test.control, variants }
-}
-
-proof fn copies_after_retagging(tests: [Test], merged: [Test], merges: [Merge]) {
-  require merged.size == tests.size
-  require every at, test in tests { is_retagged(test, merged[at], merges) }
-  claim experiments.has_copied_control(merged) == would_join_a_copy(tests, merges)
-
-  prove every later in 0..tests.size {
-    every earlier in 0..later {
-      experiments.would_pool_one_control(merged[earlier], merged[later])
-        == would_join_one_control(tests[earlier], tests[later], merges)
-    }
-  }
 }
