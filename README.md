@@ -10,9 +10,10 @@ can also advise on what to do next with each idea, and list the ideas in a CSV t
     tmp/subject-lines - --confidence 90 --title "Spring tests" < examples/newsletter.csv > tmp/spring.svg
     tmp/subject-lines examples/newsletter.csv --worth 1 -o tmp/advice.svg
     tmp/subject-lines examples/newsletter.csv --worth 1 --group 4000 --csv
+    tmp/subject-lines examples/newsletter.csv --merge "Use their name=Ask a question" --csv
 
 The confidence is 95% unless you choose another. The command exits with 1 if it refuses the input,
-naming the line at fault, and with 2 for a wrong option or a file that can't be read or written.
+naming any line at fault, and with 2 for a wrong option or a file that can't be read or written.
 
 ## The file
 A CSV file with a row for each group of recipients. Each test has one row whose idea is `control`,
@@ -32,6 +33,24 @@ Two stray quotes make one cell of all the rows between them. So a row is refused
 the five columns has a line break with visible text on both sides. A break at a cell's start or end
 is dropped, and other columns may hold breaks. Stray quotes that leave only such breaks aren't
 caught, so two in a column of remarks can still swallow the rows between them.
+
+## Merging ideas
+`--merge OLD=NEW` joins an idea that was tagged under two names, and may be given several times. The
+variants tagged OLD join NEW's section, in the order of their tests. The joined idea stands where the
+earliest of its parts stood, under NEW as the file first spells it. It has one diamond, which is one
+comparison, and its verdict, note, advice and plan come from all its variants. The chart gets a
+footnote for each merge, in the order given.
+
+The value is split at its first `=`, so OLD can't hold one. Names are matched as the file's are,
+ignoring case and extra spaces. The command exits with 2 unless both are ideas in the file, which
+`control` isn't. Several ideas may be merged into one, but no name may be OLD twice, or both an OLD
+and a NEW.
+
+A merge that would give an idea in common to two tests with matching controls is refused with 1, as
+such a file is. The message names both tests.
+
+Merge ideas for what they mean, and not for how they did. The intervals don't allow for trying
+several merges and keeping the one that crowns something.
 
 ## Advice
 `--worth POINTS` turns advice on. It's the smallest gain in click rate that's worth having, from 0.01
@@ -81,7 +100,8 @@ for a formula.
   not. An idea gets that note only if its tests don't disagree.
 
 ## What's proved, and what isn't
-The proofs about the results start from the tests as they were read, and stop before the drawing.
+The proofs about the results start from the tests as they were read and merged, and stop before the
+drawing.
 
 Proved:
 - Given its interval, a variant gets the word "Winner" exactly when that lies wholly above zero, and
@@ -109,6 +129,10 @@ Proved:
 - In a file that's accepted, no idea's total has two controls with the same subject, recipients and
   clicks. The search for copies finds one only when two tests of one idea have such controls. That
   subjects which look the same are read the same is only tested.
+- Merging loses no variant and repeats none, and each keeps its test, its place there and its
+  control. Those tagged OLD take the name NEW and nothing else changes, so with no merges the tests
+  stay as they are. Merging refuses the tests exactly when it would put two matching controls in one
+  idea's total. Reading the `--merge` values, and matching their names to the file's, is only tested.
 - An idea is dropped only when its interval lies wholly below the worthwhile gain, and adopted only
   when it lies wholly above zero. Each idea gets exactly the advice that the rules above give it.
 - Adding a plan's tests after the file's own makes that idea's interval narrower than the gain, and
@@ -134,6 +158,8 @@ Only tested:
 - The options, the default group size, the words of the advice, the dashed line and the table's
   cells. That asking for advice or the table changes no interval or verdict is also only tested,
   though the analysis is never given those options.
+- Where a joined idea stands, and that a merged chart or table is that of a file retagged by hand,
+  apart from the merges' footnotes.
 - The drawing, with each verdict's color, the headings of the columns and of the plot's two sides,
   and the line at zero. A script reads three charts of 5,000 variants back, and checks that each
   appears once, with its counts, verdict and color, and that each mark is on its row at the printed
