@@ -101,7 +101,8 @@ for a formula.
 
 ## What's proved, and what isn't
 The proofs about the results start from the tests as they were read and merged, and stop before the
-drawing.
+chart or table is written. None of them says that an interval is wide enough for its confidence.
+That, and the formulas for the limits, are only tested.
 
 Proved:
 - Given its interval, a variant gets the word "Winner" exactly when that lies wholly above zero, and
@@ -112,44 +113,46 @@ Proved:
   its own test's name and control, and no other rows.
 - An idea's totals, and the list of tests that its diamond and any note about tests come from, have
   each of its variants once, and the control of each test that tried it once.
-- The adjustment counts every bar and diamond, and shares what the confidence leaves equally among
-  their ends. Each bar is worked out from that share and its own variant's and control's counts, and
-  each diamond from that share and its idea's tests. The formulas for the limits are only tested.
-- Every bar and diamond has width, so a lack of it can't stop the command. This rests on a floor
-  under each margin, of the rate divided by one more than the group's size. That the exact limit
-  always clears this floor is only tested.
-- If neither group had a click, the bar reaches to both sides of zero. Each end leaves room for one
-  click in one more than its group's size, to within a billionth of a point.
+- The allowed chance of error, such as 5% at 95% confidence, is split equally among the ends of all
+  the bars and diamonds. Each bar is worked out from that share and its own variant's and control's
+  counts, and each diamond from that share and its idea's tests.
+- Every bar and diamond has some width, because the code sets a minimum. That the formulas always
+  give more than this minimum is only tested.
+- If neither group had a click, the bar reaches to both sides of zero, by at least about one click's
+  worth. With 999 people in each group, that's 0.1 of a point each way.
 - If one test's adjusted interval for an idea lies wholly above another's, the idea gets a note.
-  That's with each test's variants of the idea merged, as they are for the diamond.
+  A test's variants of that idea are added together for this, as they are for the diamond.
 - An idea also gets a note if one variant's interval lies wholly above another's, so it always has
-  one if it has both a Winner and a Worse. An idea whose tests don't disagree gets a note only then.
+  one if it has both a Winner and a Worse. It gets none unless its tests or its variants disagree.
 - Once a test's rows have been gathered, one becomes its control and every other one a variant, or
   else the file is refused.
 - In a file that's accepted, no idea's total has two controls with the same subject, recipients and
-  clicks. The search for copies finds one only when two tests of one idea have such controls. That
-  subjects which look the same are read the same is only tested.
+  clicks, even after a merge. Nothing else is taken for a copied control. A copy that differs at all
+  still counts twice, even if the difference is a capital letter or an invisible character that
+  wasn't dropped (see REVIEWS.md).
 - Merging loses no variant and repeats none, and each keeps its test, its place there and its
   control. Those tagged OLD take the name NEW and nothing else changes, so with no merges the tests
-  stay as they are. Merging refuses the tests exactly when it would put two matching controls in one
-  idea's total. Reading the `--merge` values, and matching their names to the file's, is only tested.
+  stay as they are. Reading the `--merge` values, and matching their names to the file's, is only
+  tested.
 - An idea is dropped only when its interval lies wholly below the worthwhile gain, and adopted only
   when it lies wholly above zero. Each idea gets exactly the advice that the rules above give it.
-- Adding a plan's tests after the file's own makes that idea's interval narrower than the gain, and
-  no fewer would. An idea is out of reach only if no plan within the limits would. Counting the
+- If a plan's tests get exactly the clicks that it assumes, and nothing else is added to the file,
+  they make that idea's interval narrower than the gain, and no fewer would. Real results may take
+  more tests, or fewer. An idea is out of reach only if no such plan fits the limits. Counting the
   file's recipients, for the limit of a trillion, is only tested.
 
 Checked on every run, where a failure would stop the command with no chart:
 - The series behind the exact limits converges, and a rounded estimate lies inside its interval.
   Given valid counts and totals, it's proved that nothing else stops an interval being worked out.
-- The indexes and ranges in the rest of the program, such as that a total is at most a trillion.
+- Numbers in the rest of the program stay within their limits, such as a trillion for a total.
 
 Only tested:
 - The limits and the pooled average, against separately computed values. Exact sums and simulations
   show that false winners are no commoner than promised, for the group sizes that were tried.
 - That a test with no clicks gets an interval wide enough for all the rates that could give none,
   and that a diamond with no clicks leaves that room for any one of its groups.
-- Reading the file's cells, gathering its rows into tests, and which files are refused.
+- Reading the file's cells, telling which names and subjects are the same, gathering the rows into
+  tests, and which files are refused.
 - Cochran's Q, with cases just on each side of p = 0.05. So it's only tested that tests which agree
   seldom get a note, and that a note names the right two.
 - That a note about variants names the right two, and the words of each note.
