@@ -63,3 +63,91 @@ README.md or NOTES.md names the first three, and earlier tickets accepted them.
 - Speed. With `--worth 0.1`, 1,000 variants of 50 ideas take a second, and 1,000 ideas take 11 s.
   10,000 ideas were stopped after 100 s, and 50,000 take a minute without advice. No team has that
   many ideas, so that isn't counted as a bug.
+
+## 2027-01-07, a second look at the same program
+This looked where the review above didn't. That review's bug is still there, and U+034F after a
+letter splits an idea in the same way.
+
+### Bug: the output can replace its input, if a script has read a line of that first
+An export has a title above its header, so a script reads that line off. By mistake, `-o` names the
+export. This is in.csv:
+
+    Exported on 7 January
+    test,idea,subject,recipients,clicks
+    A,control,News,1000,30
+    A,Question,Ready?,1000,60
+
+And this is the command:
+
+    { read -r title; tmp/main - --csv -o in.csv; } < in.csv
+
+- **Right answer:** a refusal with exit code 1, and in.csv left alone, as when nothing was read
+  first. NOTES.md says that the output is never saved over its input, "whether that's named or given
+  with `<`". Its only exception is a pipe, and there's none here.
+- **What it did:** it exited with 0 and no message. in.csv held the table, and the counts were gone.
+
+The chart does the same. So does `tmp/main - -o in.csv <> in.csv`, on a file with no title. It takes
+both that mistake and an unusual redirection, so it'll be rare, but it loses data.
+
+### Bug: a remark of several lines can have a good file refused
+This is how a spreadsheet exports in countries that write a decimal comma. Run it with `--csv`.
+
+    test;idea;subject;recipients;clicks;rate, %;remarks
+    A;control;News;1000;30;3,0;"Sent late.
+    It rained, too."
+    A;Question;Ready?;1000;60;6,0;
+
+- **Right answer:** `Question,3.00,0.86,5.19,Helps,,,`, as it prints without the comma after
+  "rained". NOTES.md allows semicolons and says that other columns are ignored, and README.md says
+  that they may hold line breaks.
+- **What it did:** it exited with 1 and "there's no test column; the first line must name test, idea,
+  subject, recipients, clicks". The first line does name them, and nothing points to the remark.
+
+It doesn't need the column of rates, and it happens with tabs, bars and commas too:
+
+    test,idea,subject,recipients,clicks,remarks
+    A,control,News,1000,30,"Sent late; noon.
+    Rain; wind.
+    Ask Ann; she knows.
+    Done; Bo"
+    A,Question,Ready?,1000,60,
+
+Short files are the ones at risk. The first 3 to 16 rows of the example were written with semicolons,
+a column of rates and random remarks of up to three lines, and about one file in six was refused.
+None was with 18 rows or 35. A line of just `""` near the header, which is an empty row, can have a
+file refused too. No case gave wrong numbers.
+
+### Gaps that could hurt a user, for the owner to decide
+- **An idea with a Winner can get a plain "Drop".** Take eight tests with 40 / 1,000 in both groups,
+  and one with 66 / 1,000 against 30 / 1,000. With `--worth 2`, that variant is a Winner at +3.60,
+  but its idea has no note, and is dropped. With five level tests it gets "Look closer". Likewise,
+  20 tests of 49 / 1,000 against 40 / 1,000, and a Worse one of 25 / 1,000 against 60 / 1,000, get a
+  plain "Adopt". Both follow README.md's rules.
+- **Small tests get a note less often than the usual Cochran's Q would give one.** README.md says
+  that p is approximate when clicks are few. Take 24 tests of 500 a group at 2%, where half gain
+  1 point and half lose 0.2. That got a note 15% of the time, against 29%.
+- **One tiny, lopsided test can squash every other bar.** Add a test of 25 / 30 against 2 / 30 to the
+  example's "Ask a question". The top of the scale goes from +8 to +45, and the other bars shrink
+  to about a quarter of their length.
+- **Turkish names don't ignore case.** `İsim` and `isim` are two ideas, and so are `Kısa` and `KISA`,
+  though NOTES.md says that names ignore case. That made one "Helps" into two "Unclear". `--merge`
+  joins them.
+- **An advantage that ends in half a hundredth is rounded either way.** 21 / 800 against 20 / 800
+  prints +0.12, and 25 / 800 against 24 / 800 prints +0.13. With 1 / 800 against none, the row reads
+  0.13%, 0.00% and +0.12. No verdict depends on it.
+
+### What was tried, and found sound
+- 4,000 random files with extra columns, quoting, empty rows and markup in their subjects. Apart from
+  the refusals above, each gave the same chart as its plain form, as valid XML with every subject.
+- 3,000 charts with groups of 1 to 80 billion, where nobody or everybody clicked, at the options'
+  limits. None panicked, took over 3 s, or had an uneven scale.
+- Notes, by simulation. Tests that agree got one less than 5% of the time, in seven designs.
+- Diamonds of ideas that do make a difference, in three uneven designs. None missed the truth more
+  often than allowed.
+- Following both of the example's plans at once, with `--worth 1`. Each interval ended a little wider
+  than the gain, as README.md warns, but both ideas were settled.
+- Odd option values, a full disk, closed streams, and six runs saving to one file at once. Saving
+  through a link kept the link and the file's permissions.
+- A chart in a browser, with long text, emoji, a note, advice, a merge and diamonds beyond the scale.
+- Speed. With `--worth 0.01`, one idea with 5,000 tests, or one test with 20,000 variants, takes
+  under 2 s.
