@@ -21,3 +21,17 @@ grep -q "the table would overwrite" error.txt
 echo old > chart.svg
 "$PROGRAM" - -o chart.svg < in.csv
 "$PROGRAM" in.csv | cmp - chart.svg
+
+# An export isn't replaced once a script has read its title off, or when it's open for writing too.
+{ echo 'Exported on 7 January'; cat original.csv; } > titled.csv
+cp titled.csv in.csv
+status=0
+{ read -r title; "$PROGRAM" - --csv -o in.csv; } < in.csv 2> error.txt || status=$?
+cmp titled.csv in.csv
+test "$status" = 1
+
+cp original.csv in.csv
+status=0
+"$PROGRAM" - -o in.csv <> in.csv 2> error.txt || status=$?
+cmp original.csv in.csv
+test "$status" = 1
