@@ -1,11 +1,11 @@
 # Notes
 
 ## Open questions
-- **Should a merge that would pool a copied control be refused?** Two tests with no idea in common
-  may have controls with the same subject, recipients and clicks. Merging their ideas would count
-  what may be one group twice, against rule 3. So that run is refused with exit code 1, as the file
-  would be if it had been retagged by hand, and the team does have to edit its export. Counting the
-  control once instead would be a guess that the two tests were one send.
+- **Does rule 12 cover output that the shell sends to the input?** It's taken to be about `-o`. With
+  `> in.csv` the shell empties the file before the program starts, so nothing could save it. With
+  `1<> in.csv` the output is written over the file's start, and with `>> in.csv` after its end.
+  Refusing those two would mean looking up which file standard output is, and the program has only
+  been allowed to look up standard input.
 
 ## Rules that must always hold
 1. A variant is called a winner only when its adjusted interval lies wholly above zero.
@@ -28,6 +28,7 @@
    and no fewer would.
 10. Asking for advice or the table never changes an interval or a verdict.
 11. A merge loses no variant and repeats none, and each keeps its own test's control.
+12. The output never replaces the file that it's read from, unless a pipe hides that.
 
 ## Other rules that a user would notice
 - Every bar and diamond on the chart is one family of comparisons. So adding a test to the file
@@ -70,8 +71,11 @@
   gain is beyond the scale.
 - A mistake in the `--merge` values themselves is reported before the file is read. A name that
   isn't an idea is reported only once the file is accepted, and is quoted with any spaces around it.
+- A merge that would pool a copied control is refused, as the file would be if it had been retagged
+  by hand. Counting the control once would be a guess that the two tests were one send.
 - The footnotes for merges come after all the others.
 - `--title` has no effect on the table.
-- The chart or table is saved whole or not at all, and never over its input, whether that's named or
-  given with `<`. A pipe hides its source, so `cat in.csv | subject-lines - -o in.csv` can't be
-  caught.
+- The chart or table is saved whole or not at all. An `-o` that names the input is refused with exit
+  code 1, whether the input is named or given with `<` or `<>`, and however much of it a script has
+  read. A pipe hides its source, so `cat in.csv | subject-lines - -o in.csv` can't be caught.
+- Standard input is read from wherever a script left off.

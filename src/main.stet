@@ -41,11 +41,21 @@ fn read_input(path: Path?, out_path: Path?, output_name: Str) -> List<u8> {
     return redirected.read_all()
   }
 
-  if path is some(named) and io.stat(named) is some(input) {
+  if out_path is not none and stat_of_input(path) is some(input) {
     refuse_overwriting(input, out_path, output_name)
   }
 
   io.reader_or_stdin(path).read_all()
+}
+
+fn stat_of_input(path: Path?) -> io.Stat? {
+  if path is some(named) { return io.stat(named) }
+
+  // `open_stdin` doesn't give a file that's partly read, or open for writing too.
+  input = try io.stat("/dev/stdin")
+
+  // A terminal may be both the input and the output, and loses nothing by it.
+  if input.kind is :file { input } else { none }
 }
 
 fn refuse_overwriting(input: io.Stat, out_path: Path?, output_name: Str) {
