@@ -464,3 +464,56 @@ test "merges' footnotes come last, in the order given, with the file's spellings
     ]
   })
 }
+
+test "what's left of a deleted emoji doesn't hide a copied control" with scenarios {
+  with_tool(() => {
+    rows = """
+      A,control,Big news!,1000,30
+      A,Question,Ready?,1000,46
+      B,control,Big news!\u{fe0f},1000,30
+      B,Question,Set?,1000,46
+      """
+
+    result = run_command("- --csv", input: header + rows)
+    expect result.exit_code == 1 and result.stdout == "" and result.stderr.contains("in common")
+  })
+}
+
+test "invisible characters don't split an idea, or spoil a count or a merge" with scenarios {
+  with_tool(() => {
+    rows = """
+      A,control,News,1000,30
+      A,Question?\u{fe0f},Ready,1000,46\u{fe0f}
+      B,control\u{200d},More,1000,30
+      B,Que\u{34f}stion\u{200c}?,Set,1000,46
+      """
+
+    expect table_rows(header + rows, "--csv") == ["Question?,1.60,0.12,3.11,Helps,,,"]
+    expect table_rows(drifted_tags, "--merge Q\u{fe0f}=Num\u{200d}ber --csv")
+      == table_rows(drifted_tags, "--merge Q=Number --csv")
+  })
+}
+
+test "emoji, flags and Persian keep their invisible characters" with scenarios {
+  with_tool(() => {
+    england = "🏴\u{e0067}\u{e0062}\u{e0065}\u{e006e}\u{e0067}\u{e007f}"
+    scotland = "🏴\u{e0067}\u{e0062}\u{e0073}\u{e0063}\u{e0074}\u{e007f}"
+    rows = """
+      A,control,Match day,1000,30
+      A,Flag,Match day {england},1000,41
+      A,Flag,Match day {scotland},1000,37
+      A,Keycap 1\u{fe0f}\u{20e3},One,1000,33
+      A,Loud ‼\u{fe0f},Two,1000,28
+      A,Farmer 👩\u{200d}🌾,Three,1000,35
+      A,می\u{200c}روم,Four,1000,31
+      """
+
+    expect table_rows(header + rows, "--csv") == [
+      "Flag,0.90,-1.28,2.82,Unclear,,,",
+      "Keycap 1\u{fe0f}\u{20e3},0.30,-2.03,2.64,Unclear,,,",
+      "Loud ‼\u{fe0f},-0.20,-2.46,2.05,Unclear,,,",
+      "Farmer 👩\u{200d}🌾,0.50,-1.86,2.88,Unclear,,,",
+      "می\u{200c}روم,0.10,-2.20,2.41,Unclear,,,",
+    ]
+  })
+}
