@@ -41,8 +41,9 @@
   columns appears once. Cells may also be separated by semicolons, tabs or bars. The file has to be
   UTF-8.
 - Names of columns, tests and ideas ignore case, and the first spelling is shown. In any cell, a run
-  of spaces of any kind counts as one, and it doesn't matter how an accent was typed. Invisible
-  characters are dropped, unless they're part of a letter or an emoji.
+  of spaces of any kind counts as one, and it doesn't matter how an accent was typed.
+- A letter with accents loses the invisible characters after it, as the bare letter does. An emoji
+  such as 1️⃣ or ‼️ keeps just its one U+FE0F there. U+FE0E asks for text and not an emoji, so it goes.
 - A line break is an LF or a CR. Unicode's other separators can't end a row, so they're spaces.
 - A variant has one idea. The same subject twice in a test is refused, since it's probably a row
   that was pasted twice. Subjects that differ in case are different.

@@ -29,6 +29,12 @@ idea in common, and controls with the same subject, recipients and clicks, since
 twice. If they really were two sends, give the controls different subjects, such as by adding the
 date.
 
+In any cell, and in `--merge` names, an invisible character is dropped if it stands alone, as a
+zero-width space does. It's also dropped if it follows an ASCII character, punctuation, or a Latin,
+Greek or Cyrillic letter, unless it's part of an emoji such as 1️⃣ or ‼️. Emoji, flags and scripts such
+as Persian keep their joiners and selectors, and so do symbols such as €. One that's kept still makes
+two texts differ, so it can split an idea, or hide a copied control or a row that was pasted twice.
+
 Two stray quotes make one cell of all the rows between them. So a row is refused if a cell in any of
 the five columns has a line break with visible text on both sides. A break at a cell's start or end
 is dropped, and other columns may hold breaks. Stray quotes that leave only such breaks aren't
@@ -129,7 +135,7 @@ Proved:
 - In a file that's accepted, no idea's total has two controls with the same subject, recipients and
   clicks, even after a merge. Nothing else is taken for a copied control. A copy that differs at all
   still counts twice, even if the difference is a capital letter or an invisible character that
-  wasn't dropped (see REVIEWS.md).
+  was kept.
 - Merging loses no variant and repeats none, and each keeps its test, its place there and its
   control. Those tagged OLD take the name NEW and nothing else changes, so with no merges the tests
   stay as they are. Reading the `--merge` values, and matching their names to the file's, is only
