@@ -517,3 +517,27 @@ test "emoji, flags and Persian keep their invisible characters" with scenarios {
     ]
   })
 }
+
+test "a remark of several lines isn't taken for rows with another separator" with scenarios {
+  with_tool(() => {
+    with_semicolons = """
+      test;idea;subject;recipients;clicks;rate, %;remarks
+      A;control;News;1000;30;3,0;"Sent late.
+      It rained, too."
+      A;Question;Ready?;1000;60;6,0;
+      """
+
+    with_commas = """
+      test,idea,subject,recipients,clicks,remarks
+      A,control,News,1000,30,"Sent late; noon.
+      Rain; wind.
+      Short; plain.
+      Done; filed"
+      A,Question,Ready?,1000,60,
+      """
+
+    for text in [with_semicolons, with_commas] {
+      expect table_rows(text, "--csv") == ["Question,3.00,0.86,5.19,Helps,,,"]
+    }
+  })
+}
