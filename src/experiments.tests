@@ -76,7 +76,7 @@ table Awkward | cell: Str {
 data Entry { test: Awkward, idea: Awkward, subject: Awkward, clicks: u8, others: u8 }
 
 fn csv_line(test: Str, idea: Str, sent: Group) -> Text {
-  cells = [test, idea, sent.subject[..]].map(cell => "\"{cell.replace("\"", "\"\"")}\"")
+  cells = [test, idea, sent.subject[..]].map(cell => quoted(cell))
   "{cells.join(",")},{sent.counts.recipients},{sent.counts.clicks}\n"
 }
 
@@ -460,4 +460,60 @@ test "tidying twice changes nothing more" (picks: List<u8>) {
   chars = "e1=‼👩م \u{301}\u{338}\u{20e3}\u{fe0f}\u{200d}\u{34f}\u{200b}".char_list()
   cell = picks.map(pick => "{chars[Int(pick) % chars.size]}").join("")
   expect tidy(tidy(cell)) == tidy(cell)
+}
+
+fn quoted(cell: Str) -> Text { "\"{cell.replace("\"", "\"\"")}\"" }
+
+// A line of a remark, which may look like a row or a header with any separator.
+data RemarkLine { separator: Separator, words: Few, has_quotes: Bool, ending: Break }
+
+fn remark_of(lines: [RemarkLine]) -> Text {
+  words: List<Text> = columns + ["late", "3,0"]
+  var remark = ""
+  for line in lines {
+    text = words[..line.words].join(line.separator.text)
+    remark.add("{if line.has_quotes { quoted(text) } else { text }}{line.ending.text}")
+  }
+
+  remark
+}
+
+test "quoted remarks change nothing, whatever they hold and whichever column they're in" (
+  separator: Separator,
+  place: Few,
+  heading: List<RemarkLine>,
+  remarks: (List<RemarkLine>, List<RemarkLine>),
+  has_empty_row: Bool,
+) {
+  cells = ["Remarks {remark_of(heading)}", remark_of(remarks.0), remark_of(remarks.1)]
+  var rows = cells_of(header + one_test)
+  for at, edit row in rows { row.insert(place % 6, quoted(cells[at])) }
+  if has_empty_row { rows.insert(place % 3, [quoted("")]) }
+
+  text = rows.map(row => row.join(separator.text)).join("\n")
+  expect refusal(text) == "accepted" and parse(text) == parse(header + one_test)
+}
+
+test "if two separators name the five columns, a comma comes first, then ; and tab and |" {
+  (one, other) = (each(Separator.all), each(Separator.all))
+  if one == other { return }
+
+  // Each separator reads the other's half of a line as one more cell.
+  by_one = cells_of(header + one_test)
+  by_other = cells_of(header + one_test.replace("May", "June"))
+  var text = ""
+  for at, row in by_one {
+    text.add("{row.join(one.text)}{one.text}x{other.text}{by_other[at].join(other.text)}\n")
+  }
+
+  expect parse(text)[0].name == if Int(one) < Int(other) { "May" } else { "June" }
+}
+
+test "a header that lacks a column, or repeats one, is refused with any separator" {
+  (separator, column) = (each(Separator.all), each(Column.all))
+  lacking = header.replace(column.heading, "other") + one_test
+  expect refusal(lacking.replace(",", separator.text)).starts_with("there's no {column.heading} ")
+
+  repeating = "{column.heading},{header}{one_test}"
+  expect refusal(repeating.replace(",", separator.text)) == "line 1: two columns have the same name"
 }
