@@ -29,6 +29,7 @@
 10. Asking for advice or the table never changes an interval or a verdict.
 11. A merge loses no variant and repeats none, and each keeps its own test's control.
 12. The output never replaces the file that it's read from, unless a pipe hides that.
+13. A properly quoted remark beside a group's counts never changes the answer.
 
 ## Other rules that a user would notice
 - Every bar and diamond on the chart is one family of comparisons. So adding a test to the file
@@ -38,8 +39,10 @@
 - Winners and ideas that help are green, those that do worse are red, and unclear ones are gray.
 - The confidence is at least 50 and below 100, so that 0.95 isn't taken for 0.95%.
 - Columns may be in any order, and other columns and empty rows are ignored. Each of the five
-  columns appears once. Cells may also be separated by semicolons, tabs or bars. The file has to be
-  UTF-8.
+  columns appears once. The file has to be UTF-8.
+- The separator is the first of a comma, a semicolon, a tab and a bar with which the first row that
+  isn't empty names the five columns. If there's none, the file is refused, and the message comes
+  from a guess at the separator, which a remark of several lines can mislead.
 - Names of columns, tests and ideas ignore case, and the first spelling is shown. In any cell, a run
   of spaces of any kind counts as one, and it doesn't matter how an accent was typed.
 - A letter with accents loses the invisible characters after it, as the bare letter does. An emoji

@@ -24,6 +24,8 @@ and one or more variants, each tagged with the idea that it tries. Clicks count 
     Apr 7,Ask a question,What's eating your lettuce?,2000,139
     Apr 7,Create urgency,Act now before the slugs do,2000,46
 
+Cells may also be separated by semicolons, tabs or bars, and the header alone decides which.
+
 Variants that share a control belong under one test name. A file is refused if two tests have an
 idea in common, and controls with the same subject, recipients and clicks, since a copy would count
 twice. If they really were two sends, give the controls different subjects, such as by adding the

@@ -22,6 +22,9 @@ const columns: List<Text> = ["test", "idea", "subject", "recipients", "clicks"]
 // What a control group has in place of an idea.
 pub const control_tag = "control"
 
+// In order of preference.
+const separators: List<csv.Separator> = [',', ';', '\t', '|']
+
 // All that an empty row can hold, whichever separator the file has.
 const padding = ascii_set(",;\t| ")
 
@@ -106,9 +109,11 @@ fn control_line(rows_by_test: Map<Text, List<Row>>, test_name: Str) -> Int {
 type Sheet { reader: csv.Reader, headings: List<Text> }
 
 fn Sheet.open(text: Str) -> Sheet {
-  var reader = csv.reader(text, guess_separator(text)), headings = List<Text>()
-  if next_filled_row(edit reader) { headings = reader.row.map(heading => key_of(heading)) }
-
+  // If no separator gives the five columns, the guess only decides how the file is refused.
+  separator = separators.first_where(candidate => names_every_column(text, candidate))
+    else guess_separator(text)
+  var reader = csv.reader(text, separator)
+  headings = read_headings(edit reader)
   for column in columns {
     match headings.count(heading => heading == column) {
       0 => fail InputError {
@@ -120,6 +125,18 @@ fn Sheet.open(text: Str) -> Sheet {
   }
 
   Sheet { reader, headings }
+}
+
+fn read_headings(edit reader: csv.Reader) -> List<Text> {
+  if next_filled_row(edit reader) { reader.row.map(heading => key_of(heading)) } else { [] }
+}
+
+fn names_every_column(text: Str, separator: csv.Separator) -> Bool {
+  var reader = csv.reader(text, separator)
+
+  // A quoted heading is a mistake to a reader with the wrong separator.
+  headings = read_headings(edit reader) catch csv.ParseError(_) { return false }
+  columns.all(column => headings.has(column))
 }
 
 // Empty rows are left out, since they would mislead the guess.
