@@ -541,3 +541,34 @@ test "a remark of several lines isn't taken for rows with another separator" wit
     }
   })
 }
+
+// A test of one idea for each pair of the control's and the variant's clicks, out of 1,000.
+fn weekly_tests(clicks: [(Int, Int)]) -> Text {
+  var text = copy header
+  for at, (control, variant) in clicks {
+    week = at + 1
+    text.add("Week {week},control,News {week},1000,{control}\n")
+    text.add("Week {week},Question,Ready {week}?,1000,{variant}\n")
+  }
+
+  text
+}
+
+test "an idea with no note isn't dropped over a Winner, or adopted over a Worse" with scenarios {
+  with_tool(() => {
+    with_winner = weekly_tests(List.filled(8, (40, 40)) + [(30, 66)])
+    expect table_rows(with_winner, "--worth 2 --csv")
+      == ["Question,0.40,-0.44,1.24,Unclear,Look closer,,"]
+
+    with_worse = weekly_tests(List.filled(20, (40, 49)) + [(60, 25)])
+    expect table_rows(with_worse, "--worth 1 --csv")
+      == ["Question,0.69,0.07,1.31,Helps,Look closer,,"]
+
+    for chart in [saved_chart(with_winner, "--worth 2"), saved_chart(with_worse, "--worth 1")] {
+      expect labels_of(chart, "advice")
+        == ["Look closer: a variant's clear result goes against the average."]
+      expect labels_of(chart, "disagreement").is_empty()
+      expect not chart.contains("on average") and not chart.contains("disagree")
+    }
+  })
+}
