@@ -28,6 +28,13 @@ pub fn advise(analysis: Analysis, idea: Idea, goal: Goal) -> Advice {
     }
   }
 
+  // With a note or without, an idea with a Worse is never adopted, and one with a Winner that
+  // reaches the worthwhile gain is never dropped.
+  claim every row in idea.comparisons {
+    (row.interval.high >= 0 or result is not :adopt)
+      and (row.interval.low <= 0 or row.interval.estimate < goal.worth or result is not :drop)
+  }
+
   // More tests are only considered while the interval holds both zero and the worthwhile gain.
   claim if result is :test_more(_) | :out_of_reach {
     idea.interval.low <= 0 and goal.worth <= idea.interval.high
