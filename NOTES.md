@@ -30,6 +30,8 @@
 11. A merge loses no variant and repeats none, and each keeps its own test's control.
 12. The output never replaces the file that it's read from, unless a pipe hides that.
 13. A properly quoted remark beside a group's counts never changes the answer.
+14. An idea with a Worse is never adopted, and one with a Winner that reaches the worthwhile gain is
+    never dropped.
 
 ## Other rules that a user would notice
 - Every bar and diamond on the chart is one family of comparisons. So adding a test to the file
@@ -67,8 +69,9 @@
   dot that's off the scale is drawn hollow, just inside the edge that it's beyond, and only then
   does a footnote explain that. The table always has the whole interval.
 - Text that's too long for its column is cut short, and a tooltip has all of it.
-- An idea with a note never trades "Drop" for "Adopt". If it "Helps" by too little on average, but
-  one variant reaches the worthwhile gain, it gets "Look closer".
+- An idea never trades "Drop" for "Adopt". If it "Helps" by too little on average, but a variant
+  stops it being dropped, it gets "Look closer".
+- With no note, that line reads "Look closer: a variant's clear result goes against the average."
 - The limit of a billion is on `--group`. The default group is the median, however large that is.
 - "Out of reach" says so when the file's limit on recipients left room for fewer than 100 tests.
 - A worthwhile gain at the very edge of the scale gets its dashed line. The footnote says when the

@@ -73,6 +73,10 @@ on the scale. Under each diamond goes the first of these that fits its printed i
 An idea with a disagreement note gets **Look closer** instead, and no plan. It keeps "Drop" only if
 every variant's printed advantage is below the gain, and "Adopt" only if every one is above zero.
 
+An idea with no note gets **Look closer** in place of "Drop" if it has a Winner whose printed
+advantage is at least the gain, and in place of "Adopt" if it has a Worse. It gets no plan, no note
+and no "on average".
+
 A plan is the fewest further tests, from 1 to 100, that would make the idea's printed interval
 narrower than the gain, so that it can't hold both that and zero. Each planned test has one variant
 and its own control, of `--group N` recipients each, from 1 to a billion. By default that's the
@@ -144,6 +148,8 @@ Proved:
   tested.
 - An idea is dropped only when its interval lies wholly below the worthwhile gain, and adopted only
   when it lies wholly above zero. Each idea gets exactly the advice that the rules above give it.
+- An idea with a Worse is never adopted, and one with a Winner whose printed advantage reaches the
+  worthwhile gain is never dropped.
 - If a plan's tests get exactly the clicks that it assumes, and nothing else is added to the file,
   they make that idea's interval narrower than the gain, and no fewer would. Real results may take
   more tests, or fewer. An idea is out of reach only if no such plan fits the limits. Counting the

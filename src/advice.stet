@@ -9,15 +9,18 @@ pub fn advise(analysis: Analysis, idea: Idea, goal: Goal) -> Advice {
   spec has_note = idea.disagreement is not none
   spec is_too_small = idea.interval.high < goal.worth
   spec helps = idea.interval.low > 0
+  spec is_drop_in_doubt = any row in idea.comparisons {
+    row.interval.estimate >= goal.worth and (has_note or row.interval.low > 0)
+  }
 
-  claim (result is :drop)
-    == (is_too_small
-      and (not has_note or every row in idea.comparisons { row.interval.estimate < goal.worth }))
-  claim (result is :adopt)
-    == (helps
-      and not is_too_small
-      and (not has_note or every row in idea.comparisons { row.interval.estimate > 0 }))
-  claim (result is :look_closer) == (has_note and result is not :drop | :adopt)
+  spec is_adoption_in_doubt = any row in idea.comparisons {
+    row.interval.high < 0 or (has_note and row.interval.estimate <= 0)
+  }
+
+  claim (result is :drop) == (is_too_small and not is_drop_in_doubt)
+  claim (result is :adopt) == (helps and not is_too_small and not is_adoption_in_doubt)
+  claim (result is :look_closer)
+    == ((has_note or is_too_small or helps) and result is not :drop | :adopt)
   claim if result is :test_more(tests) { planning.fewest_tests(analysis, idea, goal) == tests }
   claim if result is :out_of_reach { planning.fewest_tests(analysis, idea, goal) is none }
 
@@ -40,16 +43,18 @@ pub fn advise(analysis: Analysis, idea: Idea, goal: Goal) -> Advice {
     idea.interval.low <= 0 and goal.worth <= idea.interval.high
   }
 
-  // An average can hide what works, so where results disagree, every variant has to bear it out.
+  // An average can hide what works, so every clear variant has to bear it out. Where results
+  // disagree, the unclear ones have to as well.
   is_agreed = idea.disagreement is none
+  bars = idea.comparisons
+    .map(row => row.interval)
+    .filter(bar => bar.verdict() is not :unclear or not is_agreed)
   if idea.interval.high < goal.worth {
-    are_all_short = idea.comparisons.all(row => row.interval.estimate < goal.worth)
-    return if is_agreed or are_all_short { :drop } else { :look_closer }
+    return if bars.all(bar => bar.estimate < goal.worth) { :drop } else { :look_closer }
   }
 
   if idea.interval.verdict() is :winner {
-    are_all_ahead = idea.comparisons.all(row => row.interval.estimate > 0)
-    return if is_agreed or are_all_ahead { :adopt } else { :look_closer }
+    return if bars.all(bar => bar.estimate > 0) { :adopt } else { :look_closer }
   }
 
   if not is_agreed { return :look_closer }

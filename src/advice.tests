@@ -56,3 +56,26 @@ test "a note about variants of one test counts too, and rules out a plan" {
   results = analyze([sample_test("T", out_of(100, 2000), variants)], 95)
   expect advice_at(results, each(0.01, 1, 3)) == :look_closer
 }
+
+test "with no note, a Winner stops a drop only if it reaches the gain" {
+  results = results_of(List.filled(8, out_of(40, 1000)) + [out_of(78, 1000)])
+  winner = results.ideas[0].comparisons[8].interval
+  expect results.ideas[0].disagreement is none and winner.low > 0 and winner.estimate == 3.8
+  expect advice_at(results, 3.8) == :look_closer and advice_at(results, 3.81) == :drop
+
+  // While the diamond holds both zero and the gain, there's still a plan.
+  expect advice_at(results, 1) is :test_more(_)
+}
+
+test "with no note, a Worse stops an adoption, but not a drop" {
+  results = results_of(List.filled(20, out_of(49, 1000)) + [out_of(15, 1000)])
+  idea = results.ideas[0]
+  expect idea.disagreement is none and idea.comparisons[20].interval.high < 0
+  expect advice_at(results, 1) == :look_closer and advice_at(results, 2) == :drop
+}
+
+test "with no note, an unclear variant stops neither" {
+  results = results_of([out_of(2400, 50_000), out_of(3, 100), out_of(9, 100)])
+  expect results.ideas[0].disagreement is none
+  expect advice_at(results, 0.5) == :adopt and advice_at(results, 2) == :drop
+}

@@ -566,7 +566,7 @@ test "an idea with no note isn't dropped over a Winner, or adopted over a Worse"
 
     for chart in [saved_chart(with_winner, "--worth 2"), saved_chart(with_worse, "--worth 1")] {
       expect labels_of(chart, "advice")
-        == ["Look closer: a variant's clear result goes against the average."]
+        == ["Look closer: a variant&#39;s clear result goes against the average."]
       expect labels_of(chart, "disagreement").is_empty()
       expect not chart.contains("on average") and not chart.contains("disagree")
     }

@@ -122,6 +122,8 @@ pub fn advice_line(analysis: Analysis, idea: Idea, goal: Goal) -> Text {
       "{unsettled} Testing with {groups} wouldn't settle it {limit}."
         + " Try larger groups or a larger gain."
     }
+    :look_closer if idea.disagreement is none =>
+      "a variant's clear result goes against the average."
     :look_closer => "its results disagree, so the average may hide what works."
   }
 

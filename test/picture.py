@@ -195,11 +195,16 @@ def check_chart(rows, *options):
     return {dot.get("fill") for dot in chart.iter(SVG + "circle")}
 
 
-def expected_advice(low, high, advantages, has_note, worth):
+def expected_advice(low, high, variants, has_note, worth):
     """The advice that a section's printed numbers allow, without working out a plan."""
     advice = "Drop" if high < worth else "Adopt" if low > 0 else None
+    advantages = [advantage for advantage, _ in variants]
     is_borne_out = {"Drop": max(advantages) < worth, "Adopt": min(advantages) > 0, None: False}
     if has_note and not is_borne_out[advice]:
+        return {"Look closer"}
+    if advice == "Drop" and any(word == "Winner" and gain >= worth for gain, word in variants):
+        return {"Look closer"}
+    if advice == "Adopt" and any(word == "Worse" for _, word in variants):
         return {"Look closer"}
     return {advice} if advice else {"Test more", "Out of reach"}
 
@@ -214,11 +219,11 @@ def check_advice(rows, worth):
         cells = texts(group)
         if group.get("class") == "idea":
             idea, scale = cells[0], Scale(list(child(group, "ticks")))
-            advantages, has_note = [], False
+            variants, has_note = [], False
             row, line = next(sections)
             assert scale.shows(line.get("x1"), worth) and scale.shows(line.get("x2"), worth)
         elif group.get("class") == "variant":
-            advantages.append(number(cells[6]))
+            variants.append((number(cells[6]), cells[8]))
         elif group.get("class") == "pooled":
             low, high = map(number, cells[5].split(" to "))
             printed = [f"{value:.2f}" for value in (number(cells[4]), low, high)]
@@ -227,7 +232,7 @@ def check_advice(rows, worth):
             has_note = True
         elif group.get("class") == "advice":
             advice, tests, size = row[5:]
-            assert advice in expected_advice(low, high, advantages, has_note, worth), row
+            assert advice in expected_advice(low, high, variants, has_note, worth), row
             assert cells[0].startswith(advice + ": "), cells
             assert bool(tests) == bool(size) == (advice == "Test more"), row
             assert not tests or f" {tests} more test" in cells[0], cells
