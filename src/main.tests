@@ -572,3 +572,30 @@ test "an idea with no note isn't dropped over a Winner, or adopted over a Worse"
     }
   })
 }
+
+test "an advantage that ends in half a hundredth rounds away from zero" with scenarios {
+  with_tool(() => {
+    rows = """
+      A,control,News,800,20
+      A,Question,Ready?,800,21
+      B,control,More,800,24
+      B,Number,3 jobs,800,25
+      C,control,Soil,800,21
+      C,Urgency,Act now,800,20
+      D,control,May,2000,70
+      D,Emoji,May 🌷,2000,73
+      E,control,June,2000,70
+      E,Emoji,June 🍓,2000,72
+      """
+
+    expect table_rows(header + rows, "--csv") == [
+      "Question,0.13,-2.22,2.48,Unclear,,,",
+      "Number,0.13,-2.41,2.67,Unclear,,,",
+      "Urgency,-0.13,-2.48,2.22,Unclear,,,",
+      "Emoji,0.13,-1.05,1.30,Unclear,,,",
+    ]
+
+    chart = saved_chart(header + rows)
+    expect chart.count(">+0.13<") == 5 and chart.count(">−0.13<") == 2
+  })
+}
