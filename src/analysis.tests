@@ -92,3 +92,54 @@ test "a small control's bad luck doesn't crown an idea that was also tried on la
 
   expect analyze(tests, 95).ideas[0].interval.verdict() == :unclear
 }
+
+type Clicks = Int where 0 <= it <= 1000
+
+// One click in 4,000 is 0.025 of a point, so every odd number of them is a tie.
+fn advantage_in_4000(extra_clicks: Int) -> intervals.Points {
+  intervals.Points.units(extra_clicks.sign() * ((5 * extra_clicks.abs() + 1) / 2))
+}
+
+test "a tie rounds away from zero in a bar, a diamond and a note" (
+  control: Clicks,
+  variant: Clicks,
+) {
+  tested = sample_test("May", out_of(control, 4000), [("Q", out_of(variant, 4000))])
+  advantage = advantage_in_4000(variant - control)
+  alone = analyze([tested], 95).ideas[0]
+  expect alone.comparisons[0].interval.estimate == advantage
+  expect alone.interval.estimate == advantage
+
+  far_ahead = sample_test("June", out_of(400, 4000), [("Q", out_of(3600, 4000))])
+  note = analyze([tested, far_ahead], 95).ideas[0].disagreement else panic("they disagree")
+  expect note.worst.estimate == advantage
+}
+
+test "a tie in an average rounds away from zero, however the tests differ in size" (
+  first: (Clicks, Clicks),
+  second: (Clicks, Clicks),
+  moved: Clicks,
+) {
+  // An evenly split test weighs as much as its size, so this is like one test of 4,000 a group.
+  tests = [(first, 2000 - moved), (second, 2000 + moved)].map((((control, variant), size)) => {
+    sample_test("T", out_of(control, size), [("Q", out_of(variant, size))])
+  })
+
+  expect analyze(tests, 95).ideas[0].interval.estimate
+    == advantage_in_4000(first.1 + second.1 - first.0 - second.0)
+}
+
+test "an advantage that's a hair short of a tie isn't rounded up" {
+  // This is a ten-billionth of a point short of 0.125.
+  tested = sample_test("May", out_of(1, 999_999_000_000), [("Q", out_of(1, 800))])
+  alone = analyze([tested], 95).ideas[0]
+  expect alone.comparisons[0].interval.estimate == 0.12 and alone.interval.estimate == 0.12
+
+  // This average is one and a half billionths short.
+  size = 100_000_000_000
+  tests = [0, 3].map(missing => {
+    sample_test("T", out_of(size / 2, size), [("Q", out_of(size / 2 + size / 800 - missing, size))])
+  })
+
+  expect analyze(tests, 95).ideas[0].interval.estimate == 0.12
+}

@@ -122,10 +122,24 @@ fn nearest_points(difference: F64, low: Points, high: Points) -> Points {
   points
 }
 
+// No hundredth of a point is nearer to the rates' exact difference, and a tie went away from zero.
+spec fn is_rounded_advantage(points: Points, variant: Counts, control: Counts) -> Bool {
+  denominator = variant.recipients * control.recipients
+  exact = 10_000 * (variant.clicks * control.recipients - control.clicks * variant.recipients)
+  twice_error = 2 * (points.units * denominator - exact)
+  if exact >= 0 {
+    -denominator < twice_error <= denominator
+  } else {
+    -denominator <= twice_error < denominator
+  }
+}
+
 // A variant's advantage over its control.
 pub fn compare(variant: Counts, control: Counts, tail: Tail) -> Interval {
   // Any two groups get an interval, unless one of these two run-time checks fails.
   claim never panics except [numerics.beta_fraction, nearest_points]
+
+  claim is_rounded_advantage(result.estimate, variant, control)
 
   // Nothing is crowned unless its click rate was higher, or condemned unless it was lower.
   claim if result.low > 0 { variant.rate() > control.rate() }
