@@ -38,6 +38,9 @@
   widens every interval a little, and can take a crown away.
 - Intervals are rounded outward to 0.01 of a point before they're judged, so a winner's printed
   lower end is at least +0.01.
+- Rates and advantages are rounded to the nearest 0.01, and exactly half a hundredth goes away from
+  zero, wherever it's printed. An average of several tests counts as a tie if it's within a
+  ten-billionth of a point of one.
 - Winners and ideas that help are green, those that do worse are red, and unclear ones are gray.
 - The confidence is at least 50 and below 100, so that 0.95 isn't taken for 0.95%.
 - Columns may be in any order, and other columns and empty rows are ignored. Each of the five

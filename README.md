@@ -121,6 +121,9 @@ Proved:
   "Worse" exactly when it lies wholly below. The same goes for an idea's "Helps" and "Hurts".
 - A winning variant had a higher click rate than its control, and a worse one had a lower rate. That
   an idea's verdict points the same way as its tests is only tested.
+- A variant's advantage is the exact difference of the two rates, to the nearest hundredth of a
+  point, with a tie rounded away from zero. The rounding of a diamond's average, and of a test's
+  advantage in a note, is only tested.
 - Each idea that was tried has one section. That has one row for each of the idea's variants, with
   its own test's name and control, and no other rows.
 - An idea's totals, and the list of tests that its diamond and any note about tests come from, have
@@ -156,8 +159,9 @@ Proved:
   file's recipients, for the limit of a trillion, is only tested.
 
 Checked on every run, where a failure would stop the command with no chart:
-- The series behind the exact limits converges, and a rounded estimate lies inside its interval.
-  Given valid counts and totals, it's proved that nothing else stops an interval being worked out.
+- The series behind the exact limits converges, and an estimate can be rounded and lies inside its
+  interval. Given valid counts and totals, it's proved that nothing else stops an interval being
+  worked out.
 - Numbers in the rest of the program stay within their limits, such as a trillion for a total.
 
 Only tested:
@@ -165,13 +169,14 @@ Only tested:
   show that false winners are no commoner than promised, for the group sizes that were tried.
 - That a test with no clicks gets an interval wide enough for all the rates that could give none,
   and that a diamond with no clicks leaves that room for any one of its groups.
-- Reading the file's cells, telling which names and subjects are the same, gathering the rows into
-  tests, and which files are refused.
+- Choosing the separator, reading the file's cells whatever its remarks hold, dropping invisible
+  characters, telling which names and subjects are the same, gathering the rows into tests, and
+  which files are refused.
 - Cochran's Q, with cases just on each side of p = 0.05. So it's only tested that tests which agree
   seldom get a note, and that a note names the right two.
 - That a note about variants names the right two, and the words of each note.
-- The summary and the footnotes, and that a chart or table is saved whole, even in a crash, and not
-  over its input.
+- The summary and the footnotes, and that a chart or table is saved whole, even in a crash, and that
+  `-o` never replaces the input, unless a pipe hides that.
 - The options, the default group size, the words of the advice, the dashed line and the table's
   cells. That asking for advice or the table changes no interval or verdict is also only tested,
   though the analysis is never given those options.
@@ -179,5 +184,5 @@ Only tested:
   apart from the merges' footnotes.
 - The drawing, with each verdict's color, the headings of the columns and of the plot's two sides,
   and the line at zero. A script reads three charts of 5,000 variants back, and checks that each
-  appears once, with its counts, verdict and color, and that each mark is on its row at the printed
-  numbers. A dot that's beyond the scale has to be hollow, and just inside that edge.
+  appears once, with its counts, advantage, verdict and color, and that each mark is on its row at
+  the printed numbers. A dot that's beyond the scale has to be hollow, and just inside that edge.

@@ -56,7 +56,7 @@ spec fn has_own_interval(row: Comparison, tail: Tail) -> Bool {
 
 // Every bar of an idea, and its diamond, are at this tail.
 spec fn has_intervals_at(idea: Idea, tail: Tail) -> Bool {
-  idea.interval == idea.pool.difference(tail).interval()
+  idea.interval == idea.pool.interval(tail)
     and every row in idea.comparisons { has_own_interval(row, tail) }
 }
 
@@ -196,7 +196,7 @@ fn analyze_idea(name: Str, tests: [Test], tail: Tail) -> Idea {
   comparisons = compare_variants(name, tests, tail)
   Idea {
     name,
-    interval: pool.difference(tail).interval(),
+    interval: pool.interval(tail),
     disagreement: disagreement.find(pool.trials, tail) else find_variant_gap(comparisons),
     comparisons,
     pool,

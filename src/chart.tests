@@ -22,7 +22,7 @@ test "the table has each variant, and totals that count a shared control once" {
     "May variant 1 | May, against “May control” | 7.50% | 90 / 1,200 | 3.00% | 30 / 1,000"
       + " | +4.50 | +2.09 to +6.92 | Winner | †",
     "May variant 2 | May, against “May control” | 0.38% | 3 / 800 | 3.00% | 30 / 1,000"
-      + " | −2.62 | −4.29 to −1.10 | Worse | †",
+      + " | −2.63 | −4.29 to −1.10 | Worse | †",
     "June variant 1 | June, against “June control” | 0.00% | 0 / 400 | 0.00% | 0 / 400"
       + " | 0.00 | −1.27 to +1.27 | Unclear",
   ]

@@ -42,11 +42,7 @@ fn find_gap(trials: [Trial], tail: Tail) -> Disagreement? {
 
   bars = trials.map(trial => intervals.compare(trial.variants, trial.control, tail))
   (worst, best) = try furthest_apart(bars)
-  Disagreement {
-    evidence: :gap,
-    worst: Extreme.of(trials[worst], bars[worst]),
-    best: Extreme.of(trials[best], bars[best]),
-  }
+  Disagreement { evidence: :gap, worst: Extreme.of(trials[worst]), best: Extreme.of(trials[best]) }
 }
 
 // The positions of the first bar with the lowest upper end and the first with the highest lower
@@ -75,13 +71,14 @@ fn find_spread(trials: [Trial]) -> Disagreement? {
   best = scores.find_max_by(each_score => each_score) else panic("there are two trials or more")
   Disagreement {
     evidence: :spread(p_value),
-    worst: Extreme.of(trials[worst], differences[worst].interval()),
-    best: Extreme.of(trials[best], differences[best].interval()),
+    worst: Extreme.of(trials[worst]),
+    best: Extreme.of(trials[best]),
   }
 }
 
-fn Extreme.of(trial: Trial, interval: Interval) -> Extreme {
-  Extreme { test_name: trial.test_name, estimate: interval.estimate }
+fn Extreme.of(trial: Trial) -> Extreme {
+  estimate = intervals.advantage(trial.variants, trial.control)
+  Extreme { test_name: trial.test_name, estimate }
 }
 
 // The common difference with the least sum of squared scores, which is where that sum's slope is 0.

@@ -93,12 +93,14 @@ spec fn covers(interval: Interval, difference: Difference) -> Bool {
 }
 
 // The ends are rounded outward, so that rounding can't make a winner or shrink a bar to nothing.
-pub fn Difference.interval(self) -> Interval {
+// The caller rounds the estimate, since `value` isn't exact enough to tell a tie.
+pub fn Difference.interval(self, estimate: Points) -> Interval {
   // So an Interval's own rule, that it has width, can't stop the command.
-  claim never panics except [nearest_points]
+  claim never panics except [check_inside]
 
   // Rounding never pulls an end inward.
   claim covers(result, self)
+  claim result.estimate == estimate
 
   lowest = (@value - @margin_below) * 10_000.0
   highest = (@value + @margin_above) * 10_000.0
@@ -110,16 +112,14 @@ pub fn Difference.interval(self) -> Interval {
   prove F64(low.units) <= lowest or low == -100
   prove F64(high.units) >= highest or high == 100
   prove low < high
-  Interval { low, estimate: nearest_points(@value, low, high), high }
+  check_inside(estimate, low, high)
+  Interval { low, estimate, high }
 }
 
-// A tie is rounded by its printed digits, which a proof can't follow.
-fn nearest_points(difference: F64, low: Points, high: Points) -> Points {
-  claim low <= result <= high
+fn check_inside(estimate: Points, low: Points, high: Points) {
+  claim low <= estimate <= high
 
-  points = Points.from_float(difference * 100.0, :half_even) else panic("rates differ by at most 1")
-  if not (low <= points <= high) { panic("the ends were rounded away from the difference") }
-  points
+  if not (low <= estimate <= high) { panic("the ends were rounded away from the difference") }
 }
 
 // No hundredth of a point is nearer to the rates' exact difference, and a tie went away from zero.
@@ -134,10 +134,21 @@ spec fn is_rounded_advantage(points: Points, variant: Counts, control: Counts) -
   }
 }
 
-// A variant's advantage over its control.
+// A variant's click rate minus its control's, as it's printed.
+pub fn advantage(variant: Counts, control: Counts) -> Points {
+  claim never panics
+  claim is_rounded_advantage(result, variant, control)
+
+  lead = i128(variant.clicks) * control.recipients - i128(control.clicks) * variant.recipients
+  units = (10_000 * lead).div_round(i128(variant.recipients) * control.recipients, :half_up)
+    else panic("each group has a recipient")
+  Points.units(Int(units))
+}
+
+// A variant's advantage over its control, with its interval.
 pub fn compare(variant: Counts, control: Counts, tail: Tail) -> Interval {
   // Any two groups get an interval, unless one of these two run-time checks fails.
-  claim never panics except [numerics.beta_fraction, nearest_points]
+  claim never panics except [numerics.beta_fraction, check_inside]
 
   claim is_rounded_advantage(result.estimate, variant, control)
 
@@ -154,7 +165,7 @@ pub fn compare(variant: Counts, control: Counts, tail: Tail) -> Interval {
   }
 
   difference = Difference.between(Sample.of(variant), Sample.of(control), tail)
-  interval = difference.interval()
+  interval = difference.interval(advantage(variant, control))
   proof sign_follows_the_rates(variant.rate(), control.rate(), difference, interval)
   if variant.clicks == 0 and control.clicks == 0 {
     prove variant.rate() == 0.0 and control.rate() == 0.0 and difference.value == 0.0

@@ -60,7 +60,7 @@ pub fn longest_plan(analysis: Analysis, group: Int) -> Int {
 // The idea's interval if the file had this many more of its tests, each with one variant.
 fn forecast(analysis: Analysis, idea: Idea, group: Int, added: Int) -> Interval {
   tail = adjusted_tail(analysis.confidence, analysis.interval_count + added)
-  pooling.difference_of(with_planned(idea.pool, group, added), tail).interval()
+  pooling.interval_of(with_planned(idea.pool, group, added), tail)
 }
 
 fn with_planned(pool: Pool, group: Int, added: Int) -> List<Trial> {

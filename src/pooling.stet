@@ -1,7 +1,8 @@
 // Pools the repeated tests of one idea.
+import math
 import ./counts { Counts, max_recipients }
 import ./experiments { Test, Variant }
-import ./intervals { Difference, Sample, Tail }
+import ./intervals { Difference, Interval, Points, Sample, Tail }
 import ./numerics
 
 // One test's evidence on one idea. Its variants with that idea are merged into one group, so the
@@ -108,22 +109,46 @@ fn Trial.weight(self) -> F64 {
   1.0 / (1.0 / F64(@variants.recipients) + 1.0 / F64(@control.recipients))
 }
 
-pub fn Pool.difference(self, tail: Tail) -> Difference {
+pub fn Pool.interval(self, tail: Tail) -> Interval {
   require not @trials.is_empty()
-  claim never panics except [numerics.beta_fraction]
+  claim never panics except [numerics.beta_fraction, intervals.check_inside, round_average]
 
-  difference_of(@trials, tail)
+  interval_of(@trials, tail)
 }
 
 // A weighted average of the trials' own differences. Subtracting the totals' rates would instead
 // credit an idea for having been sent to more people in a good week (Simpson's paradox).
-pub fn difference_of(trials: [Trial], tail: Tail) -> Difference {
+pub fn interval_of(trials: [Trial], tail: Tail) -> Interval {
   require not trials.is_empty()
-  claim never panics except [numerics.beta_fraction]
+  claim never panics except [numerics.beta_fraction, intervals.check_inside, round_average]
 
-  variants = weighted_sample(trials.map(trial => (trial.variants, trial.weight())))
-  control = weighted_sample(trials.map(trial => (trial.control, trial.weight())))
-  Difference.between(variants, control, tail)
+  variants = trials.map(trial => (trial.variants, trial.weight()))
+  controls = trials.map(trial => (trial.control, trial.weight()))
+  difference = Difference.between(weighted_sample(variants), weighted_sample(controls), tail)
+  difference.interval(average_advantage(variants, controls))
+}
+
+fn average_advantage(variants: [(Counts, F64)], controls: [(Counts, F64)]) -> Points {
+  // An idea that was tried once is printed just as its test is.
+  if variants is [(variant, _)] and controls is [(control, _)] {
+    return intervals.advantage(variant, control)
+  }
+
+  round_average(100.0 * (precise_rate(variants) - precise_rate(controls)))
+}
+
+// Unlike a running total's, this rate's error doesn't grow with the number of groups.
+fn precise_rate(groups: [(Counts, F64)]) -> F64 {
+  weighted_rates = math.exact_sum(groups.map(((group, weight)) => weight * group.rate()))
+  weighted_rates / math.exact_sum(groups.map(((_, weight)) => weight))
+}
+
+// In points. This is far above an average's error, and below the billionth that may count as a tie.
+const tie_tolerance = 1e-10
+
+fn round_average(points: F64) -> Points {
+  outward = if points < 0.0 { points - tie_tolerance } else { points + tie_tolerance }
+  Points.from_float(outward, :half_up) else panic("rates differ by at most 1")
 }
 
 // Trials with the same counts pool alike, whatever their tests are called.
@@ -133,8 +158,8 @@ pub proof fn names_are_ignored(first: [Trial], second: [Trial], tail: Tail) {
     trial.variants == second[at].variants and trial.control == second[at].control
   }
 
-  claim if difference_of(first, tail) returns one {
-    if difference_of(second, tail) returns other { identical(one, other) }
+  claim if interval_of(first, tail) returns one {
+    if interval_of(second, tail) returns other { one == other }
   }
 
   prove identical(

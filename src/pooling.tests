@@ -3,10 +3,10 @@ import random
 import ./intervals { Interval }
 import ./samples { out_of, outcomes, sample_test, send }
 
-fn pooled(tests: [Test]) -> Interval { Pool.of(tests, "Q").difference(0.025).interval() }
+fn pooled(tests: [Test]) -> Interval { Pool.of(tests, "Q").interval(0.025) }
 
 fn single(variant: Counts, control: Counts) -> Interval {
-  Difference.between(Sample.of(variant), Sample.of(control), 0.025).interval()
+  intervals.compare(variant, control, 0.025)
 }
 
 test "a shared control is counted once, and other ideas aren't counted" {
@@ -149,4 +149,10 @@ test "an idea that does nothing gets a verdict no more often than the tail allow
   }
 
   expect chance_of_helps <= 0.025 and chance_of_hurts <= 0.025
+}
+
+test "a tie in the average of a great many tests is still a tie" {
+  (variant, control, average): (Int, Int, Points) = each((2961, 2960, 0.03), (2960, 2961, -0.03))
+  trial = Trial { test_name: "T", variants: out_of(variant, 4000), control: out_of(control, 4000) }
+  expect interval_of(List.filled(300_000, trial), 0.025).estimate == average
 }

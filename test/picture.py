@@ -5,6 +5,7 @@ import os
 import random
 import subprocess
 import xml.etree.ElementTree as ElementTree
+from fractions import Fraction
 
 SVG = "{http://www.w3.org/2000/svg}"
 IDEAS = [f"Idea {number}" for number in range(40)]
@@ -57,6 +58,12 @@ def children(group, name):
 
 def fraction(rows):
     return f"{sum(row[4] for row in rows):,} / {sum(row[3] for row in rows):,}"
+
+
+def advantage(variant, control):
+    """The rows' difference in points, to the nearest hundredth, with a tie going away from zero."""
+    hundredths = 10_000 * (Fraction(variant[4], variant[3]) - Fraction(control[4], control[3]))
+    return int(hundredths + Fraction(1 if hundredths > 0 else -1, 2)) / 100
 
 
 class Scale:
@@ -177,6 +184,7 @@ def check_chart(rows, *options):
             section.append(row)
             assert row[1] == idea, cells
             assert (cells[3], cells[5]) == (fraction([row]), fraction([controls[row[0]]])), cells
+            assert number(cells[6]) == advantage(row, controls[row[0]]), cells
             heights.append(check_row(group, scale, *cells[6:9], ("Winner", "Worse")))
             verdicts.add(cells[8])
         elif group.get("class") == "pooled":
@@ -198,7 +206,7 @@ def check_chart(rows, *options):
 def expected_advice(low, high, variants, has_note, worth):
     """The advice that a section's printed numbers allow, without working out a plan."""
     advice = "Drop" if high < worth else "Adopt" if low > 0 else None
-    advantages = [advantage for advantage, _ in variants]
+    advantages = [gain for gain, _ in variants]
     is_borne_out = {"Drop": max(advantages) < worth, "Adopt": min(advantages) > 0, None: False}
     if has_note and not is_borne_out[advice]:
         return {"Look closer"}
