@@ -1,5 +1,8 @@
 # Reviews
 
+Each review describes the program as it was then. The three bugs below have since been fixed, and so
+have two of the gaps: advice that overruled a clear variant, and ties that were rounded either way.
+
 ## 2027-01-07, after `--merge` was added
 
 ### Bug: an invisible character can make a copied control count twice, or split an idea
