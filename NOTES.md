@@ -1,12 +1,5 @@
 # Notes
 
-## Open questions
-- **Does rule 12 cover output that the shell sends to the input?** It's taken to be about `-o`. With
-  `> in.csv` the shell empties the file before the program starts, so nothing could save it. With
-  `1<> in.csv` the output is written over the file's start, and with `>> in.csv` after its end.
-  Refusing those two would mean looking up which file standard output is, and the program has only
-  been allowed to look up standard input.
-
 ## Rules that must always hold
 1. A variant is called a winner only when its adjusted interval lies wholly above zero.
 2. If no subject line makes any difference, a chart at 95% confidence crowns something at most one
@@ -28,7 +21,7 @@
    and no fewer would.
 10. Asking for advice or the table never changes an interval or a verdict.
 11. A merge loses no variant and repeats none, and each keeps its own test's control.
-12. The output never replaces the file that it's read from, unless a pipe hides that.
+12. `-o` never replaces the file that the input is read from, unless a pipe hides that.
 13. A properly quoted remark beside a group's counts never changes the answer.
 14. An idea with a Worse is never adopted, and one with a Winner that reaches the worthwhile gain is
     never dropped.

@@ -14,6 +14,7 @@ can also advise on what to do next with each idea, and list the ideas in a CSV t
 
 The confidence is 95% unless you choose another. The command exits with 1 if it refuses the input,
 naming any line at fault, and with 2 for a wrong option or a file that can't be read or written.
+Output that the shell sends onto the input, with `>`, `>>` or `1<>`, isn't caught.
 
 ## The file
 A CSV file with a row for each group of recipients. Each test has one row whose idea is `control`,
