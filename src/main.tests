@@ -599,3 +599,79 @@ test "an advantage that ends in half a hundredth rounds away from zero" with sce
     expect chart.count(">+0.13<") == 5 and chart.count(">−0.13<") == 2
   })
 }
+
+test "a spreadsheet's export gives its table, however untidy it is" with scenarios {
+  with_tool(() => {
+    exported = """
+      \u{feff};;;;;
+      Clicks;Sent on; Recipients ;Subject;IDEA;Test
+      58;1 May;1100;Ready?;Question;May
+      31;1 June;900;June news;control;June
+      ;;;;;
+       41 ;1 May;1200;May news;Control;may
+      52;1 June;950;Hot, isn't it?;QUESTION;JUNE
+      0;1 June;300;Coffee?;Cafe\u{301}\u{a0} talk;June
+
+      """
+
+    expect table_rows(exported.replace("\n", "\r\n"), "--csv")
+      == ["Question,1.93,0.26,3.64,Helps,,,", "Café talk,-3.44,-5.33,-1.22,Hurts,,,"]
+  })
+}
+
+test "lopsided tests get a plan, and variants that disagree get none" with scenarios {
+  with_tool(() => {
+    rows = """
+      Good week,control,Spring sale,100,10
+      Good week,Number,5 bargains,900,90
+      Bad week,control,Rain again,900,9
+      Bad week,Number,3 wet jobs,100,1
+      Apr 7,control,Slug guide,2000,100
+      Apr 7,Question,Got slugs?,2000,175
+      Apr 7,Question,Who ate it?,2000,45
+      """
+
+    with_tabs = (header + rows).replace(",", "\t")
+    expect table_rows(with_tabs, "--confidence 99.5 --worth 2.5 --group 500 --csv") == [
+      "Number,0.00,-7.63,6.40,Unclear,Test more,19,500",
+      "Question,0.50,-1.66,2.48,Unclear on average,Look closer,,",
+    ]
+  })
+}
+
+test "a row that was pasted twice is refused" with scenarios {
+  with_tool(() => {
+    write_file("tests.csv", (one_test + "May,Question,Ready?,1000,60\n").replace(",", "|"))
+    expect run_command("tests.csv --csv")
+      == refused(1, `line 4: test "May" already has the subject "Ready?"`)
+  })
+}
+
+test "a file with more than a trillion recipients is refused" with scenarios {
+  with_tool(() => {
+    rows = """
+      May,control,A,400000000000,0
+      May,Q,B,400000000000,0
+      June,control,C,1,0
+      June,Q,D,200000000000,0
+      """
+
+    write_file("tests.csv", header + rows)
+    expect run_command("tests.csv --csv")
+      == refused(1, "line 5: the file has more than 1,000,000,000,000 recipients")
+  })
+}
+
+const small_chart: [u8] = embed "../test/small_chart.svg"
+
+test "a small chart with a title, a note and advice is right to the byte" with scenarios {
+  with_tool(() => {
+    rows = """
+      Apr 7,control,Slugs & snails,2000,100
+      Apr 7,Question,Got slugs?,2000,160
+      Apr 7,Question,Who ate it?,2000,50
+      """
+
+    expect small_chart.utf8() == saved_chart(header + rows, "--title 'Q&A <spring>' --worth 1")
+  })
+}
