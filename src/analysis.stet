@@ -1,7 +1,6 @@
 // Works out everything that the chart says, with one allowance for chance across all of it.
 part proofs/analysis
 
-import ./counts { Counts }
 import ./disagreement { Disagreement, Extreme }
 import ./experiments { Group, Test, Variant }
 import ./intervals { Interval, Tail, Verdict }

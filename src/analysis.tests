@@ -1,5 +1,5 @@
 import random
-import ./samples { out_of, sample_test, send }
+import ./samples { Small, out_of, sample_test, send }
 
 test "a borderline win alone is a winner, but not among four dozen tests" {
   promising = sample_test("May", out_of(30, 1000), [("Question", out_of(60, 1000))])
@@ -15,10 +15,7 @@ test "a borderline win alone is a winner, but not among four dozen tests" {
 }
 
 type Tag = question | emoji | number
-data Small { clicks: u8, others: u8 }
 data Plan { control: Small, first: (Tag, Small), more: List<(Tag, Small)> }
-
-fn Small.counts(self) -> Counts { out_of(@clicks, Int(@clicks) + @others + 1) }
 
 test "every variant appears once under its idea, and totals count each group once" (
   first: Plan,

@@ -1,5 +1,5 @@
 import ./experiments { Test }
-import ./samples { out_of, sample_test }
+import ./samples { header, out_of, sample_test }
 
 fn chart_of(tests: [Test]) -> Text { draw(analysis.analyze(tests, 95), "Title") }
 
@@ -231,9 +231,7 @@ test "a winner in one test and a loser in another get a note, among many small t
   expect chart.contains("(their intervals don&#39;t overlap): +3.60 in “Up”, but −3.60 in “Down”.")
 }
 
-fn chart_of_rows(lines: Str) -> Text {
-  chart_of(experiments.parse("test,idea,subject,recipients,clicks\n{lines}"))
-}
+fn chart_of_rows(lines: Str) -> Text { chart_of(experiments.parse(header + lines)) }
 
 // Each paragraph of this class, as a reader sees it.
 fn paragraphs(chart: Str, class: Str) -> List<Text> {

@@ -1,4 +1,4 @@
-const header = "test,idea,subject,recipients,clicks\n"
+import ./samples { Small, header }
 
 fn group(subject: Str, clicks: Int, recipients: Int) -> Group {
   Group { subject, counts: Counts { clicks, recipients } }
@@ -42,7 +42,7 @@ test "a spreadsheet's export is read, with its extra columns and empty rows" {
 }
 
 test "cells may be separated by semicolons, tabs or bars" {
-  rows = header + "May,control,News,110,5\nMay,Question,Ready?,100,9\n"
+  rows = header + may_rows
   expect parse(rows.replace(",", each(";", "\t", "|"))) == parse(rows)
 }
 
@@ -73,7 +73,7 @@ table Awkward | cell: Str {
   quoted      | "\"Hi\" 🌷"
 }
 
-data Entry { test: Awkward, idea: Awkward, subject: Awkward, clicks: u8, others: u8 }
+data Entry { test: Awkward, idea: Awkward, subject: Awkward, sent: Small }
 
 fn csv_line(test: Str, idea: Str, sent: Group) -> Text {
   cells = [test, idea, sent.subject[..]].map(cell => quoted(cell))
@@ -84,7 +84,7 @@ test "every row that's written is read back, in its own test" (first: Entry, mor
   var text = copy header, tests = Map<Text, Test>()
   for at, entry in [first] + more {
     (name, idea) = (entry.test.cell, entry.idea.cell)
-    sent = group("{entry.subject.cell} {at}", entry.clicks, Int(entry.clicks) + entry.others + 1)
+    sent = Group { subject: "{entry.subject.cell} {at}", counts: entry.sent.counts() }
     text.add(csv_line(name, idea, sent))
 
     control = group("Usual", at, 1000 + at)
@@ -195,15 +195,15 @@ test "the hidden characters that shape an emoji or a word are kept" {
   expect tests[0].variants[0].group.subject == subject
 }
 
-const one_test = "May,control,News,110,5\nMay,Question,Ready?,100,9\n"
+const may_rows = "May,control,News,110,5\nMay,Question,Ready?,100,9\n"
 
 test "other columns may share a name" {
-  wider = "test,idea,subject,recipients,clicks,%,%\n" + one_test.replace("\n", ",1,2\n")
+  wider = header.replace("\n", ",%,%\n") + may_rows.replace("\n", ",1,2\n")
   expect refusal(wider) == "accepted"
 }
 
 test "an empty row needn't have as many cells as the header, or come after it" {
-  text = each(header + one_test + " \n", header + ",,\n" + one_test, ",,,,\n" + header + one_test)
+  text = each(header + may_rows + " \n", header + ",,\n" + may_rows, ",,,,\n" + header + may_rows)
   expect refusal(text) == "accepted"
 }
 
@@ -232,7 +232,7 @@ test "other columns and empty rows change nothing, wherever they are" (
   empty_rows: List<EmptyRow>,
 ) {
   var rows: List<List<Text>> =
-    (header + one_test).lines().map(line => line.split(',').map(cell => "{cell}"))
+    (header + may_rows).lines().map(line => line.split(',').map(cell => "{cell}"))
   for (place, extra) in extras {
     for at, edit row in rows {
       row.insert(place % (row.size + 1), if at == 0 { extra.heading } else { "7" })
@@ -245,11 +245,11 @@ test "other columns and empty rows change nothing, wherever they are" (
     lines[empty.place % 4].insert(0, "{cells.join(separator.text)}\n")
   }
 
-  expect parse(lines.join("\n")) == parse(header + one_test)
+  expect parse(lines.join("\n")) == parse(header + may_rows)
 }
 
 test "a column that's needed can't appear twice" {
-  text = "test,idea,subject,recipients,clicks,Clicks\n" + one_test.replace("\n", ",1\n")
+  text = header.replace("\n", ",Clicks\n") + may_rows.replace("\n", ",1\n")
   expect refusal(text) == "line 1: two columns have the same name"
 }
 
@@ -369,8 +369,8 @@ test "a line break is refused just when it's between visible text in one of the 
 
 test "a joiner after a space doesn't hide a copied control, or spoil a number" {
   copied = "June,control,News \u{200d},110,5\nJune,Question,Set?,100,9\n"
-  expect refusal(header + one_test + copied).contains("have an idea in common")
-  expect parse(header + one_test.replace(",9", ", \u{200d}9 \u{200d}")) == parse(header + one_test)
+  expect refusal(header + may_rows + copied).contains("have an idea in common")
+  expect parse(header + may_rows.replace(",9", ", \u{200d}9 \u{200d}")) == parse(header + may_rows)
 }
 
 // Every character that has this Unicode property.
@@ -486,12 +486,12 @@ test "quoted remarks change nothing, whatever they hold and whichever column the
   has_empty_row: Bool,
 ) {
   cells = ["Remarks {remark_of(heading)}", remark_of(remarks.0), remark_of(remarks.1)]
-  var rows = cells_of(header + one_test)
+  var rows = cells_of(header + may_rows)
   for at, edit row in rows { row.insert(place % 6, quoted(cells[at])) }
   if has_empty_row { rows.insert(place % 3, [quoted("")]) }
 
   text = rows.map(row => row.join(separator.text)).join("\n")
-  expect refusal(text) == "accepted" and parse(text) == parse(header + one_test)
+  expect refusal(text) == "accepted" and parse(text) == parse(header + may_rows)
 }
 
 test "if two separators name the five columns, a comma comes first, then ; and tab and |" {
@@ -499,8 +499,8 @@ test "if two separators name the five columns, a comma comes first, then ; and t
   if one == other { return }
 
   // Each separator reads the other's half of a line as one more cell.
-  by_one = cells_of(header + one_test)
-  by_other = cells_of(header + one_test.replace("May", "June"))
+  by_one = cells_of(header + may_rows)
+  by_other = cells_of(header + may_rows.replace("May", "June"))
   var text = ""
   for at, row in by_one {
     text.add("{row.join(one.text)}{one.text}x{other.text}{by_other[at].join(other.text)}\n")
@@ -511,9 +511,9 @@ test "if two separators name the five columns, a comma comes first, then ; and t
 
 test "a header that lacks a column, or repeats one, is refused with any separator" {
   (separator, column) = (each(Separator.all), each(Column.all))
-  lacking = header.replace(column.heading, "other") + one_test
+  lacking = header.replace(column.heading, "other") + may_rows
   expect refusal(lacking.replace(",", separator.text)).starts_with("there's no {column.heading} ")
 
-  repeating = "{column.heading},{header}{one_test}"
+  repeating = "{column.heading},{header}{may_rows}"
   expect refusal(repeating.replace(",", separator.text)) == "line 1: two columns have the same name"
 }

@@ -1,12 +1,12 @@
 // These tests run the real main on a simulated machine.
 import server/scenarios { CommandResult, check_all_or_nothing, read_file, run_command, write_file }
-import ./samples { five_ideas }
+import ./samples { five_ideas, header }
 
-const header = "test,idea,subject,recipients,clicks\n"
-const one_test = header + "May,control,News,1000,30\nMay,Question,Ready?,1000,60\n"
+// Each test finds this in in.csv.
+const one_winner = header + "May,control,News,1000,30\nMay,Question,Ready?,1000,60\n"
 
 fn with_tool(scene: fn()) {
-  scenarios.run(main, autostart: false, files: [("in.csv", one_test)], scene)
+  scenarios.run(main, autostart: false, files: [("in.csv", one_winner)], scene)
 }
 
 fn refused(exit_code: u8, message: Str) -> CommandResult {
@@ -18,7 +18,7 @@ test "the chart is the same from a file or a pipe, printed or saved" with scenar
     printed = run_command("in.csv")
     expect printed.exit_code == 0 and printed.stderr == ""
     expect printed.stdout.starts_with("<svg ") and printed.stdout.ends_with("</svg>\n")
-    expect run_command("-", input: one_test) == printed
+    expect run_command("-", input: one_winner) == printed
     expect run_command("in.csv -o chart.svg") == CommandResult {}
     expect read_file("chart.svg") == printed.stdout
   })
@@ -54,7 +54,7 @@ test "a confidence that's a fraction or a certainty is refused" with scenarios {
 test "bad input is explained, and leaves the old chart alone" with scenarios {
   with_tool(() => {
     write_file("chart.svg", "old")
-    expect run_command("- -o chart.svg", input: one_test + "May,Emoji,Hi,0,0")
+    expect run_command("- -o chart.svg", input: one_winner + "May,Emoji,Hi,0,0")
       == refused(1, "line 4: a group needs at least one recipient")
     write_file("latin.csv", [u8(0xe9)])
     expect run_command("latin.csv -o chart.svg")
@@ -68,7 +68,7 @@ test "the chart never overwrites its input" with scenarios {
   with_tool(() => {
     expect run_command("in.csv -o ./in.csv")
       == refused(1, "the chart would overwrite the file that it's made from")
-    expect read_file("in.csv") == one_test
+    expect read_file("in.csv") == one_winner
   })
 }
 
@@ -201,7 +201,7 @@ test "the table is saved whole or not at all, and never over its input" with sce
     expect read_file("ideas.csv") == run_command("in.csv --csv").stdout
     expect run_command("in.csv --csv -o ./in.csv")
       == refused(1, "the table would overwrite the file that it's made from")
-    expect read_file("in.csv") == one_test
+    expect read_file("in.csv") == one_winner
 
     write_file("ideas.csv", "old")
     check_all_or_nothing("in.csv --csv -o ideas.csv")
@@ -641,7 +641,7 @@ test "lopsided tests get a plan, and variants that disagree get none" with scena
 
 test "a row that was pasted twice is refused" with scenarios {
   with_tool(() => {
-    write_file("tests.csv", (one_test + "May,Question,Ready?,1000,60\n").replace(",", "|"))
+    write_file("tests.csv", (one_winner + "May,Question,Ready?,1000,60\n").replace(",", "|"))
     expect run_command("tests.csv --csv")
       == refused(1, `line 4: test "May" already has the subject "Ready?"`)
   })

@@ -1,5 +1,5 @@
 import ./analysis { analyze }
-import ./samples { out_of, sample_test }
+import ./samples { header, out_of, sample_test }
 
 fn merge_of(old_name: Str, new_name: Str) -> Merge { Merge { old_name, new_name } }
 
@@ -25,15 +25,16 @@ test "a test that tried both names gives its control to the total once" {
 }
 
 test "a merge is refused if it would pool a copied control, and other merges aren't" {
-  tests = experiments.parse("""
-    test,idea,subject,recipients,clicks
-    Apr7-A,control,Slug guide,1000,30
-    Apr7-A,Question,Got slugs?,1000,46
-    Apr7-B,control,Slug guide,1000,30
-    Apr7-B,Q,Who ate it?,1000,46
-    May 5,control,Slug guide,1000,31
-    May 5,Ask,Seen a snail?,1000,46
-    """)
+  tests = experiments.parse(
+    header + """
+      Apr7-A,control,Slug guide,1000,30
+      Apr7-A,Question,Got slugs?,1000,46
+      Apr7-B,control,Slug guide,1000,30
+      Apr7-B,Q,Who ate it?,1000,46
+      May 5,control,Slug guide,1000,31
+      May 5,Ask,Seen a snail?,1000,46
+      """
+  )
 
   expect apply(tests, [merge_of("Q", "Question")]) fails InputError { .. }
   expect apply(tests, [merge_of("Q", "Ask"), merge_of("Question", "Ask")]) fails InputError { .. }
@@ -41,8 +42,7 @@ test "a merge is refused if it would pool a copied control, and other merges are
 }
 
 // The file first spells "Café talk" in its second test, whose rows come before the first's.
-const tagged = """
-  test,idea,subject,recipients,clicks
+const tagged = header + """
   May,control,News,100,3
   June,control,More news,100,4
   June,Café talk,Coffee?,100,5
@@ -103,7 +103,7 @@ type Clicks = Int where 0 <= it <= 3
 data Send { control_clicks: Clicks, first: Tag, second: Tag? }
 
 fn file_of(sends: [Send], new_tags: Map<Tag, Tag>) -> Text {
-  var text = "test,idea,subject,recipients,clicks\n"
+  var text = copy header
   for at, send in sends {
     text.add("Test {at},control,News,100,{send.control_clicks}\n")
     for place, tag in [some(send.first), send.second].filter_map(tag => tag) {

@@ -1,4 +1,4 @@
-import ./samples { five_ideas, out_of, sample_test }
+import ./samples { Small, five_ideas, out_of, sample_test }
 
 fn plan_for(tests: [Test], worth: Gain, group: Int, confidence: Confidence = 95) -> Int? {
   results = analyze(tests, confidence)
@@ -19,7 +19,7 @@ fn width_after(tests: [Test], group: Int, added: Int, confidence: Confidence = 9
   interval.high - interval.low
 }
 
-fn one_test(control: Counts, variant: Counts) -> List<Test> {
+fn tried_once(control: Counts, variant: Counts) -> List<Test> {
   [sample_test("May", control, [("Q", variant)])]
 }
 
@@ -44,20 +44,20 @@ test "each idea is planned alone" {
   expect fewest_tests(results, results.ideas[4], goal) == 28
 }
 
-data Small { clicks: u8, others: u8 }
 data Past { control: Small, variant: Small, second: Small?, is_second_the_same_idea: Bool }
 type History = List<Past> where 1 <= it.size <= 3
 type Added = Int where 1 <= it <= 12
 
-fn Small.counts(self) -> Counts { out_of(@clicks, Int(@clicks) + 8 * Int(@others) + 1) }
+// This gives a past group up to about 2,000 people, so that it has some weight beside planned ones.
+const past_scale = 8
 
 fn Past.as_test(self) -> Test {
-  var variants: List<(Str, Counts)> = [("Q", @variant.counts())]
+  var variants: List<(Str, Counts)> = [("Q", @variant.counts(past_scale))]
   if @second is some(small) {
-    variants.push((if @is_second_the_same_idea { "Q" } else { "Other" }, small.counts()))
+    variants.push((if @is_second_the_same_idea { "Q" } else { "Other" }, small.counts(past_scale)))
   }
 
-  sample_test("Past", @control.counts(), variants)
+  sample_test("Past", @control.counts(past_scale), variants)
 }
 
 // The gain is right at a width that the file would reach, so a plan that's slightly off shows.
@@ -82,7 +82,7 @@ test "adding a plan's tests makes the interval narrower than the gain, and no fe
 }
 
 test "a plan may have 100 tests, but not 101" {
-  tests = one_test(out_of(12, 40), out_of(15, 40))
+  tests = tried_once(out_of(12, 40), out_of(15, 40))
   widths = [99, 100, 101].map(added => width_after(tests, 40, added))
   expect widths[0] > widths[1] > widths[2]
   expect plan_for(tests, widths[1] + 0.01, 40) == 100
@@ -91,14 +91,14 @@ test "a plan may have 100 tests, but not 101" {
 
 test "a plan is found even if more tests would widen the interval again" {
   // Each planned group of one has a click, so the pooled rate climbs.
-  tests = one_test(out_of(1, 1000), out_of(1, 1000))
+  tests = tried_once(out_of(1, 1000), out_of(1, 1000))
   worth = width_after(tests, 1, 1) + 0.01
   expect width_after(tests, 1, 50) > worth and width_after(tests, 1, 100) > worth
   expect plan_for(tests, worth, 1) == 1
 }
 
 test "a plan may fill the file to its limit on recipients, but not pass it" {
-  tests = one_test(out_of(40, 1000), out_of(44, 1000))
+  tests = tried_once(out_of(40, 1000), out_of(44, 1000))
   (spare, plan): (Int, Int?) = each((0, 3), (-1, none))
 
   // The past test has 2,000 recipients, and three planned ones have 6,000.
@@ -109,8 +109,8 @@ test "a plan may fill the file to its limit on recipients, but not pass it" {
 
 test "the largest groups and totals don't overflow" {
   huge = out_of(100_000_000_001, 200_000_000_000)
-  expect plan_for(one_test(huge, huge), 0.03, 1_000_000_000) == 1
-  expect plan_for(one_test(huge, huge), 0.03, huge.recipients) == 1
-  expect plan_for(one_test(huge, huge), 0.01, 1_000_000_000) is none
-  expect plan_for(one_test(huge, huge), 0.03, max_recipients) is none
+  expect plan_for(tried_once(huge, huge), 0.03, 1_000_000_000) == 1
+  expect plan_for(tried_once(huge, huge), 0.03, huge.recipients) == 1
+  expect plan_for(tried_once(huge, huge), 0.01, 1_000_000_000) is none
+  expect plan_for(tried_once(huge, huge), 0.03, max_recipients) is none
 }

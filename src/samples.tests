@@ -1,9 +1,17 @@
-// Builds tests for the other test files.
+// Builds counts, tests and files for the other test files.
 import random
 import ./counts { Counts }
 import ./experiments { Group, Test, Variant }
 
 pub fn out_of(clicks: Int, recipients: Int) -> Counts { Counts { clicks, recipients } }
+
+// A group that's small enough to generate many of.
+pub data Small { clicks: u8, others: u8 }
+
+// Each of the others stands for `scale` people who didn't click.
+pub fn Small.counts(self, scale: Int = 1) -> Counts {
+  out_of(@clicks, Int(@clicks) + scale * Int(@others) + 1)
+}
 
 pub fn sample_test(name: Str, control: Counts, variants: [(Str, Counts)]) -> Test {
   var numbered = List<Variant>()
@@ -35,9 +43,10 @@ pub fn outcomes(recipients: Int, rate: F64) -> List<(Counts, F64)> {
   likely
 }
 
+pub const header = "test,idea,subject,recipients,clicks\n"
+
 // A file with a clear winner, a shared control, a disagreement and a small test.
-pub const five_ideas = """
-  test,idea,subject,recipients,clicks
+pub const five_ideas = header + """
   Jan 6,control,January checklist,1200,44
   Jan 6,Question,Is your garden ready?,1200,71
   Jan 6,Number,7 jobs for January,1200,49
