@@ -1,15 +1,8 @@
+import ./chart_reading { attribute, groups, label, paragraphs, rows, tags, x_of }
 import ./experiments { Test }
 import ./samples { header, out_of, sample_test }
 
 fn chart_of(tests: [Test]) -> Text { draw(analysis.analyze(tests, 95), "Title") }
-
-// The text in each group of this class, with a bar between its cells.
-fn rows(chart: Str, class: Str) -> List<Text> {
-  chart.lines().filter(line => line.starts_with("<g class=\"{class}\">")).map(line => {
-    cells = line.split_text("</text>").list()
-    cells[..cells.size - 1].map(cell => cell.cut_last('>').1 else "").join(" | ")
-  })
-}
 
 test "the table has each variant, and totals that count a shared control once" {
   chart = chart_of([
@@ -72,7 +65,7 @@ test "the summary tells winners from losers and ties, and counts every note" {
 
 test "only the idea whose tests disagree gets a note, right under its diamond" {
   chart = chart_of(three_ideas())
-  expect rows(chart, "disagreement").map(note => note.replace(" | ", " ")) == [
+  expect paragraphs(chart, "disagreement") == [
     "These tests disagree by more than chance would explain (p &lt; 0.001): +8.00 in “May”, but"
       + " −0.50 in “June”. The diamond is only their average, so look for what set them apart.",
   ]
@@ -95,7 +88,7 @@ test "a borderline disagreement gets its note and its p, whatever the confidence
 }
 
 test "the footnotes give the adjustment, and mention a shared control only if there is one" {
-  footnotes = rows(chart_of(three_ideas()), "footnote").join(" ").replace(" | ", " ")
+  footnotes = paragraphs(chart_of(three_ideas()), "footnote").join(" ")
   expect footnotes.contains("8 comparisons") and footnotes.contains("95% confidence")
   expect footnotes.contains("4 tests and 8,000 emails") and footnotes.contains("†")
   expect not chart_of(three_ideas()[1..]).contains("†")
@@ -111,12 +104,12 @@ test "the footnotes say how to read the chart, at the confidence that was chosen
   ]
 
   chart = draw(analysis.analyze(tests, 97.5), "Title")
-  expect rows(chart, "footnote").map(note => note.replace(" | ", " ")) == [
-    "A dot is a variant&#39;s click rate minus its control&#39;s, and a diamond pools an idea&#39;s"
-      + " tests. Bars and diamonds span the advantages that the clicks leave plausible, and an arrow"
-      + " marks one that runs off the scale.",
-    "A winner&#39;s interval lies wholly above zero. “Unclear” means that there&#39;s too little"
-      + " evidence, and not that there&#39;s no effect.",
+  expect paragraphs(chart, "footnote") == [
+    "A dot is a variant's click rate minus its control's, and a diamond pools an idea's tests. Bars"
+      + " and diamonds span the advantages that the clicks leave plausible, and an arrow marks one"
+      + " that runs off the scale.",
+    "A winner's interval lies wholly above zero. “Unclear” means that there's too little evidence,"
+      + " and not that there's no effect.",
     "The intervals are widened for 10 comparisons (Bonferroni), so that all of them hold together"
       + " with 97.5% confidence. They rest on 5 tests and 4,253 emails.",
     "† Several variants share this control group. A pooled total counts it once.",
@@ -127,23 +120,6 @@ test "the footnotes say how to read the chart, at the confidence that was chosen
 const green = "#0b7a5e"
 const red = "#b8431a"
 const gray = "#5f6b78"
-
-// Each opening tag of this kind, with any text that follows it.
-fn tags(chart: Str, kind: Str) -> List<Text> {
-  chart.split('<').filter(tag => tag.starts_with("{kind} ")).map(tag => "{tag}")
-}
-
-fn attribute(tag: Str, name: Str) -> Text {
-  rest = tag.cut_text(" {name}=\"").1 else panic("the tag has no {name}")
-  rest.cut('"').0
-}
-
-// The text element that says exactly these words.
-fn label(chart: Str, words: Str) -> Text {
-  [only] = tags(chart, "text").filter(tag => tag.ends_with(">{words}"))
-    else panic("\"{words}\" should appear once")
-  only
-}
 
 // The colors of a row's bar and dot, or of its diamond and spine.
 fn mark_colors(row: Str, class: Str) -> List<Text> {
@@ -164,17 +140,12 @@ test "only a winner is green, and only a loser is red, in its mark and its word"
 
   chart = chart_of([sample_test("May", out_of(50, 1000), [("Q", out_of(clicks, 1000))])])
   for (class, mark, word) in [("variant", "bar", variant_word), ("pooled", "diamond", idea_word)] {
-    row = chart.lines().first_where(line => line.starts_with("<g class=\"{class}\">"))
-      else panic("there's a {class} row")
+    [row] = groups(chart, class) else panic("there's one {class} row")
     expect mark_colors(row, mark) == [color, color]
     expect attribute(label(row, word), "fill") == color
     expect attribute(label(row, word), "font-weight")
       == if color == gray { "normal" } else { "bold" }
   }
-}
-
-fn x_of(tag: Str, name: Str = "x") -> F64 {
-  attribute(tag, name).to_float() else panic("{name} should be a number")
 }
 
 fn better_and_worse() -> Text {
@@ -232,11 +203,6 @@ test "a winner in one test and a loser in another get a note, among many small t
 }
 
 fn chart_of_rows(lines: Str) -> Text { chart_of(experiments.parse(header + lines)) }
-
-// Each paragraph of this class, as a reader sees it.
-fn paragraphs(chart: Str, class: Str) -> List<Text> {
-  rows(chart, class).map(lines => lines.replace(" | ", " ").replace("&#39;", "'"))
-}
 
 test "a winner and a loser in one test get a note" {
   chart = chart_of_rows("""

@@ -231,8 +231,7 @@ test "other columns and empty rows change nothing, wherever they are" (
   extras: List<(Few, Extra)>,
   empty_rows: List<EmptyRow>,
 ) {
-  var rows: List<List<Text>> =
-    (header + may_rows).lines().map(line => line.split(',').map(cell => "{cell}"))
+  var rows = cells_of(header + may_rows)
   for (place, extra) in extras {
     for at, edit row in rows {
       row.insert(place % (row.size + 1), if at == 0 { extra.heading } else { "7" })

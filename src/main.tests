@@ -1,5 +1,6 @@
 // These tests run the real main on a simulated machine.
 import server/scenarios { CommandResult, check_all_or_nothing, read_file, run_command, write_file }
+import ./chart_reading { has_texts, paragraphs }
 import ./samples { five_ideas, header }
 
 // Each test finds this in in.csv.
@@ -92,8 +93,6 @@ fn saved_chart(text: Str, options: Str = "") -> Text {
   expect run_command("tests.csv {options} -o chart.svg") == CommandResult {}
   read_file("chart.svg") else panic("the chart should have been saved")
 }
-
-fn has_texts(chart: Str, texts: [Str]) -> Bool { texts.all(text => chart.contains(">{text}<")) }
 
 test "a control that's copied under two tests of one idea is refused" with scenarios {
   with_tool(() => {
@@ -335,9 +334,7 @@ test "a group without a gain is refused" with scenarios {
 test "the saved chart has the advice, and a dashed line in each section" with scenarios {
   with_tool(() => {
     chart = saved_chart(five_ideas, "--worth 2")
-    labels = chart.lines()
-      .filter(line => line.starts_with(`<g class="advice">`))
-      .filter_map(line => line.cut(':').0.cut_last('>').1)
+    labels = paragraphs(chart, "advice").map(advice => advice.cut(':').0)
     expect labels.join(", ") == "Adopt, Drop, Drop, Look closer, Test more"
     expect chart.contains(" 6 more tests of 1,300 a group ")
     expect chart.count("stroke-dasharray") == 5
@@ -431,20 +428,15 @@ test "a merge that would count a copied control twice is refused" with scenarios
   })
 }
 
-// The first text in each of the chart's groups of this class.
-fn labels_of(chart: Str, class: Str) -> List<Text> {
-  groups = chart.lines().filter(line => line.starts_with("<g class=\"{class}\">"))
-  groups.filter_map(line => line.cut_text("</text>").0.cut_last('>').1).map(label => "{label}")
-}
-
 test "the chart has a section for each joined idea, and a footnote for each merge" with scenarios {
   with_tool(() => {
     merges = "--merge 'Questions=Ask a question' --merge 'Q=Ask a question' --merge Emojis=Emoji"
     chart = saved_chart(drifted_tags, merges)
-    expect labels_of(chart, "idea") == ["Ask a question", "Number", "Emoji"]
+    expect chart_reading.rows(chart, "idea").map(row => row.cut_text(" | ").0)
+      == ["Ask a question", "Number", "Emoji"]
     expect has_texts(chart, ["242 / 4,700", "175 / 4,700", "3 variants in 3 tests"])
     expect chart.contains(" widened for 9 comparisons ")
-    expect labels_of(chart, "footnote").filter(note => note.contains("tagged")) == [
+    expect paragraphs(chart, "footnote").filter(note => note.contains("tagged")) == [
       "“Ask a question” includes the variants tagged “Questions”.",
       "“Ask a question” includes the variants tagged “Q”.",
       "“Emoji” includes the variants tagged “Emojis”.",
@@ -457,7 +449,7 @@ test "merges' footnotes come last, in the order given, with the file's spellings
   with_tool(() => {
     merges = "--merge EMOJIS=emoji --merge 'q&a = number' --merge questions=EMOJI"
     chart = saved_chart(drifted_tags.replace(",Q,", ",Q&A,"), "{merges} --worth 1")
-    expect labels_of(chart, "footnote").last_items(3) == [
+    expect paragraphs(chart, "footnote").last_items(3) == [
       "“Emoji” includes the variants tagged “Emojis”.",
       "“Number” includes the variants tagged “Q&amp;A”.",
       "“Emoji” includes the variants tagged “Questions”.",
@@ -565,9 +557,9 @@ test "an idea with no note isn't dropped over a Winner, or adopted over a Worse"
       == ["Question,0.69,0.07,1.31,Helps,Look closer,,"]
 
     for chart in [saved_chart(with_winner, "--worth 2"), saved_chart(with_worse, "--worth 1")] {
-      expect labels_of(chart, "advice")
-        == ["Look closer: a variant&#39;s clear result goes against the average."]
-      expect labels_of(chart, "disagreement").is_empty()
+      expect paragraphs(chart, "advice")
+        == ["Look closer: a variant's clear result goes against the average."]
+      expect paragraphs(chart, "disagreement").is_empty()
       expect not chart.contains("on average") and not chart.contains("disagree")
     }
   })
