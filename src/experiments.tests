@@ -1,12 +1,8 @@
+import ./sample_files { Gap, Hidden, Typing, cells_of, may_rows, refusal }
 import ./samples { Small, header }
 
 fn group(subject: Str, clicks: Int, recipients: Int) -> Group {
   Group { subject, counts: Counts { clicks, recipients } }
-}
-
-fn refusal(text: Str) -> Text {
-  _ = parse(text) catch e { return e.message }
-  "accepted"
 }
 
 test "rows are gathered into tests, wherever they stand and however names are capitalized" {
@@ -141,62 +137,6 @@ test "damaged input is read or refused, without a crash" (position: u8, new_char
   expect not refusal(damaged).is_empty()
 }
 
-test "a no-break space doesn't split an idea in two, or hide a row that was pasted twice" {
-  rows = header + "May,control,News,100,3\nMay,Ask a question,Get set?,100,9\n"
-  expect parse(rows + "May,Ask a\u{a0}question,Ready?,100,8")[0].variants.map(row => row.idea)
-    == ["Ask a question", "Ask a question"]
-  expect refusal(rows + "May,Ask a question,Get\u{a0}set?,100,9")
-    == `line 4: test "May" already has the subject "Get set?"`
-}
-
-// Ways to type the same words that nobody could tell apart on the chart.
-table Gap  | text: Str {
-  space    | " "
-  tab      | "\t"
-  no_break | "\u{a0}"
-  narrow   | "\u{202f}"
-  wide     | "\u{3000}"
-  several  | " \u{200b}\u{2009} "
-  joiners  | " \u{200d}\u{a0}\u{200c}"
-  selector | " \u{fe0f}"
-}
-
-table Hidden  | text: Str {
-  nothing     | ""
-  zero_width  | "\u{200b}"
-  soft_hyphen | "\u{ad}"
-  direction   | "\u{200e}"
-  byte_order  | "\u{feff}"
-}
-
-data Typing { gap: Gap, hidden: Hidden, is_accent_separate: Bool }
-
-fn Typing.cell(self, first_word: Str) -> Text {
-  accented = if @is_accent_separate { "e\u{301}" } else { "é" }
-  "{first_word}{@hidden.text}{@gap.text}caf{@hidden.text}{accented}{@gap.text}{@hidden.text}"
-}
-
-fn Typing.row(self, subject: Str) -> Text {
-  "{@cell("May")},{@cell("Idea")},{@cell(subject)},100{@hidden.text},9{@gap.text}\n"
-}
-
-test "rows that look the same are read the same" (first: Typing, second: Typing) {
-  plain = Typing { gap: :space, hidden: :nothing, is_accent_separate: false }
-  start = header + "May café,control,News,100,3\n"
-  expect parse(start + first.row("One") + second.row("Two"))
-    == parse(start + plain.row("One") + plain.row("Two"))
-  expect refusal(start + first.row("One") + second.row("One"))
-    == `line 4: test "May café" already has the subject "One café"`
-}
-
-test "the hidden characters that shape an emoji or a word are kept" {
-  subject = each("👩\u{200d}🌾", "❤\u{fe0f}", "🏴\u{e0067}\u{e0062}\u{e007f}", "می\u{200c}روم")
-  tests = parse("{header}May,control,News,100,3\nMay,Emoji,{subject},100,9")
-  expect tests[0].variants[0].group.subject == subject
-}
-
-const may_rows = "May,control,News,110,5\nMay,Question,Ready?,100,9\n"
-
 test "other columns may share a name" {
   wider = header.replace("\n", ",%,%\n") + may_rows.replace("\n", ",1,2\n")
   expect refusal(wider) == "accepted"
@@ -327,10 +267,6 @@ const three_variants = header
   + "May,control,News,100,3\nMay,Praise,Best yet,100,4\n"
   + "May,Question,Ready?,100,5\nMay,Number,Pots up to 12,100,6\n"
 
-fn cells_of(text: Str) -> List<List<Text>> {
-  text.lines().map(line => line.split(',').map(cell => "{cell}"))
-}
-
 test "a quote that's closed on a later row is refused, whichever cells the two are in" {
   (opening_row, closing_row) = each((1, 2), (1, 4), (2, 3), (2, 4), (3, 4))
   (opening, closing) = (each(Column.all), each(Column.all))
@@ -364,101 +300,6 @@ test "a line break is refused just when it's between visible text in one of the 
   // Each row takes two lines, so the last one begins on line 8.
   expect refusal(with_last_cell(column, "Late\nagain", cell => "{cell}{padded}0"))
     == "line 8: the {column.heading} cell has a line break inside it; look for a stray quote"
-}
-
-test "a joiner after a space doesn't hide a copied control, or spoil a number" {
-  copied = "June,control,News \u{200d},110,5\nJune,Question,Set?,100,9\n"
-  expect refusal(header + may_rows + copied).contains("have an idea in common")
-  expect parse(header + may_rows.replace(",9", ", \u{200d}9 \u{200d}")) == parse(header + may_rows)
-}
-
-// Every character that has this Unicode property.
-fn chars_with(property: Str) -> List<Char> {
-  ranges = unicode.property_ranges(property) else panic("Unicode has this property")
-  var chars = List<Char>()
-  for range in ranges.chunks(2) {
-    for code in range[0]..=range[1] {
-      chars.push(Char.of(u32(code)) else panic("no surrogate has this property"))
-    }
-  }
-
-  chars
-}
-
-test "every invisible character is dropped from ordinary text" {
-  for hidden in chars_with("Default_Ignorable_Code_Point") {
-    expect tidy("N{hidden}é{hidden}{hidden} λ{hidden}ж{hidden}…{hidden} 4{hidden}") == "Né λж… 4"
-  }
-}
-
-test "no ASCII character, punctuation, or Latin, Greek or Cyrillic letter keeps one" {
-  emoji = Set.of(chars_with("Emoji"))
-  letters = ["Latin", "Greek", "Cyrillic"]
-    .flat_map(script => chars_with(script))
-    .filter(char => unicode.is_letter(char))
-  for char in chars_with("ASCII") + chars_with("Punctuation") + letters {
-    // A digit is listed as an emoji, but takes a keycap to become one.
-    is_emoji = emoji.has(char) and Int(char) > 127
-    for typed in ["{char}", unicode.nfd("{char}")] {
-      expect tidy("{typed}\u{200c}\u{200d}\u{34f}\u{fe0e}\u{e0067}") == tidy(typed)
-      expect tidy("{typed}\u{fe0f}") == if is_emoji { "{char}\u{fe0f}" } else { tidy(typed) }
-    }
-  }
-}
-
-test "every emoji keeps its selector, and the stray characters around it go" {
-  for char in chars_with("Emoji") {
-    emoji = if Int(char) > 127 { "{char}\u{fe0f}" } else { "{char}\u{fe0f}\u{20e3}" }
-    expect tidy("Go\u{fe0f}{emoji}!\u{fe0f}") == "Go{emoji}!"
-  }
-}
-
-test tidy {
-  "1\u{fe0f}\u{200d}\u{fe0f}\u{20e3}" => "1\u{fe0f}\u{20e3}"
-  "A\u{fe0f}\u{20e3}"                 => "A\u{20e3}"
-  "‼\u{fe0f}\u{fe0f}\u{200d}"         => "‼\u{fe0f}"
-  "e\u{34f}\u{301}"                   => "é"
-  "q\u{301}\u{200d}"                  => "q\u{301}"
-  "a \u{200d}\u{301}"                 => "a \u{301}"
-  "क्\u{200d}ष"                        => "क्\u{200d}ष"
-  "葛\u{e0100}"                       => "葛\u{e0100}"
-  "⇒\u{fe0f}"                         => "⇒\u{fe0f}"
-  "=\u{338}\u{fe0f}"                  => "≠\u{fe0f}"
-}
-
-table Stray     | text: Str {
-  selector      | "\u{fe0f}"
-  text_selector | "\u{fe0e}"
-  joiner        | "\u{200d}"
-  non_joiner    | "\u{200c}"
-  blocker       | "\u{34f}"
-  tag           | "\u{e0067}"
-  zero_width    | "\u{200b}"
-  filler        | "\u{3164}"
-}
-
-test "invisible characters anywhere in ordinary text change neither a reading nor a refusal" (
-  strays: List<(u8, Stray)>,
-) {
-  start = header + "Май,control,Cafe\u{301}!,100,3\nМай,Ιδέα?,“Set…”,100,9\n"
-  new_test = "June,control,News,90,4\nJune,Ιδέα?,Go,90,7\n"
-  pasted_row = "Май,Ιδέα?,“Set…”,100,9\n"
-  copied_control = "June,control,Café!,100,3\nJune,Ιδέα?,Go,90,7\n"
-  for ending in [new_test, pasted_row, copied_control] {
-    plain = start + ending
-    var pieces = plain.char_list().map(char => "{char}")
-    for (place, stray) in strays { pieces[Int(place) % pieces.size].add(stray.text) }
-
-    expect refusal(pieces.join("")) == refusal(plain)
-    if ending == new_test { expect parse(pieces.join("")) == parse(plain) }
-  }
-}
-
-// `--merge` looks for a name's key among the keys of ideas that have been tidied already.
-test "tidying twice changes nothing more" (picks: List<u8>) {
-  chars = "e1=‼👩م \u{301}\u{338}\u{20e3}\u{fe0f}\u{200d}\u{34f}\u{200b}".char_list()
-  cell = picks.map(pick => "{chars[Int(pick) % chars.size]}").join("")
-  expect tidy(tidy(cell)) == tidy(cell)
 }
 
 fn quoted(cell: Str) -> Text { "\"{cell.replace("\"", "\"\"")}\"" }

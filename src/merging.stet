@@ -1,6 +1,7 @@
 // Joins ideas that were tagged under two names, before anything is worked out from the tests.
 import ./analysis
-import ./experiments { InputError, Test, Variant, control_tag, copied_control_hint, key_of }
+import ./experiments { InputError, Test, Variant, control_tag, copied_control_hint }
+import ./tidying { key_of }
 
 // The variants tagged with the old name join the idea that has the new one.
 pub data Merge { old_name: Text, new_name: Text }
