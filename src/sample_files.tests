@@ -14,6 +14,8 @@ pub fn cells_of(text: Str) -> List<List<Text>> {
   text.lines().map(line => line.split(',').map(cell => "{cell}"))
 }
 
+pub fn quoted(cell: Str) -> Text { "\"{cell.replace("\"", "\"\"")}\"" }
+
 // Ways to type the same words that nobody could tell apart on the chart.
 pub table Gap | text: Str {
   space       | " "
