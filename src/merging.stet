@@ -1,6 +1,7 @@
 // Joins ideas that were tagged under two names, before anything is worked out from the tests.
 import ./analysis
-import ./experiments { InputError, Test, Variant, control_tag, copied_control_hint }
+import ./copied_controls
+import ./experiments { InputError, Test, Variant, control_tag }
 import ./tidying { key_of }
 
 // The variants tagged with the old name join the idea that has the new one.
@@ -101,7 +102,7 @@ pub fn apply(tests: [Test], merges: [Merge]) -> List<Test> {
   claim if succeeds and merges.is_empty() { result == tests }
 
   // No total counts a copied control twice, and nothing else is refused.
-  claim if succeeds { not experiments.has_copied_control(result) }
+  claim if succeeds { not copied_controls.has_copied_control(result) }
   claim fails == would_join_a_copy(tests, merges)
 
   new_names = new_names_in(merges)
@@ -109,11 +110,8 @@ pub fn apply(tests: [Test], merges: [Merge]) -> List<Test> {
   prove every at, test in tests { is_retagged(test, merged[at], merges) }
 
   // Tests may have matching controls while they have no idea in common, and a merge can end that.
-  if experiments.find_copied_control(merged) is some((first, second)) {
-    fail InputError {
-      message: "--merge gives tests \"{first}\" and \"{second}\" an idea in common, and their"
-        + " controls have the same subject, recipients and clicks; {copied_control_hint}",
-    }
+  if copied_controls.find(merged) is some(copied) {
+    fail InputError { message: copied.refusal(:merge) }
   }
 
   merged

@@ -1,5 +1,6 @@
 // Pools the repeated tests of one idea.
 import math
+import ./copied_controls
 import ./counts { Counts, max_recipients }
 import ./experiments { Test, Variant }
 import ./intervals { Difference, Interval, Points, Sample, Tail }
@@ -22,7 +23,7 @@ pub spec fn is_sum_of_controls(total: Counts, tests: [Test]) -> Bool {
 
 // In a file that was accepted, the controls that an idea's total adds up are all different.
 pub proof fn pooled_controls_differ(idea: Str, tests: [Test]) {
-  require not experiments.has_copied_control(tests)
+  require not copied_controls.has_copied_control(tests)
   claim tests_of(idea, tests).all_distinct(test => test.control)
 }
 
