@@ -1,5 +1,6 @@
 import ./chart_reading { attribute, groups, label, paragraphs, rows, tags, x_of }
 import ./experiments { Test }
+import ./parsing
 import ./samples { header, out_of, sample_test }
 
 fn chart_of(tests: [Test]) -> Text { draw(analysis.analyze(tests, 95), "Title") }
@@ -202,7 +203,7 @@ test "a winner in one test and a loser in another get a note, among many small t
   expect chart.contains("(their intervals don&#39;t overlap): +3.60 in “Up”, but −3.60 in “Down”.")
 }
 
-fn chart_of_rows(lines: Str) -> Text { chart_of(experiments.parse(header + lines)) }
+fn chart_of_rows(lines: Str) -> Text { chart_of(parsing.parse(header + lines)) }
 
 test "a winner and a loser in one test get a note" {
   chart = chart_of_rows("""
@@ -326,7 +327,7 @@ fn advised_chart(tests: [Test], worth: planning.Gain, group: Int = 1300) -> Text
 const unsettled = "it could still be no gain, or a worthwhile one."
 
 test "each idea's advice gives its reason, and any plan" {
-  expect paragraphs(advised_chart(experiments.parse(samples.five_ideas), 2), "advice") == [
+  expect paragraphs(advised_chart(parsing.parse(samples.five_ideas), 2), "advice") == [
     "Adopt: it clearly helps, and the gain may be worth having.",
     "Drop: even the top of its interval is below the worthwhile gain.",
     "Drop: even the top of its interval is below the worthwhile gain.",
@@ -365,7 +366,7 @@ fn dashed_lines(chart: Str) -> List<Text> {
 }
 
 test "every section has a dashed line at the gain, and a footnote explains it" {
-  chart = advised_chart(experiments.parse(samples.five_ideas), 2)
+  chart = advised_chart(parsing.parse(samples.five_ideas), 2)
   ticks = tags(chart, "text").filter(tag => tag.ends_with(">+2")).map(tick => x_of(tick))
   expect ticks.size == 5 and dashed_lines(chart).map(line => x_of(line, "x1")) == ticks
   expect paragraphs(chart, "footnote").has(

@@ -7,6 +7,7 @@ import ./chart
 import ./experiments
 import ./idea_table
 import ./merging
+import ./parsing
 import ./planning { Gain, Goal }
 
 type GroupSize = Int where 1 <= it <= 1_000_000_000, "must be from 1 to a billion"
@@ -73,7 +74,7 @@ fn run(options: Options) {
   text = bytes.utf8()
     else fail experiments.InputError { message: "the file isn't UTF-8; export it as \"CSV UTF-8\"" }
 
-  as_tagged = experiments.parse(text)
+  as_tagged = parsing.parse(text)
   merges = merging.respell(given_merges, as_tagged)
   tests = merging.apply(as_tagged, merges)
   results = analysis.analyze(tests, options.confidence)

@@ -1,4 +1,5 @@
 import ./analysis { analyze }
+import ./parsing
 import ./samples { header, out_of, sample_test }
 
 fn merge_of(old_name: Str, new_name: Str) -> Merge { Merge { old_name, new_name } }
@@ -25,7 +26,7 @@ test "a test that tried both names gives its control to the total once" {
 }
 
 test "a merge is refused if it would pool a copied control, and other merges aren't" {
-  tests = experiments.parse(
+  tests = parsing.parse(
     header + """
       Apr7-A,control,Slug guide,1000,30
       Apr7-A,Question,Got slugs?,1000,46
@@ -51,7 +52,7 @@ const tagged = header + """
   June,E=mc²,Energy,100,8
   """
 
-fn merges_for(values: [Text]) -> List<Merge> { respell(parse(values), experiments.parse(tagged)) }
+fn merges_for(values: [Text]) -> List<Merge> { respell(parse(values), parsing.parse(tagged)) }
 
 test "names are matched as the file's are, and take its first spelling" {
   name = each("café talk", " CAFÉ \u{a0} Talk\t", "Cafe\u{301} ta\u{200b}lk")
@@ -121,7 +122,7 @@ test "merging gives the tests that retagging the file would, or is refused as th
   asked: List<(Tag, Tag)>,
 ) {
   sends = [some(first), some(second), third].filter_map(send => send)
-  tests = experiments.parse(file_of(sends, Map())) catch _ { return }
+  tests = parsing.parse(file_of(sends, Map())) catch _ { return }
 
   // Only the merges that the options allow are kept.
   var new_tags = Map<Tag, Tag>()
@@ -133,7 +134,7 @@ test "merging gives the tests that retagging the file would, or is refused as th
 
   values = new_tags.map((old_tag, new_tag) => "{old_tag.name}={new_tag.name}".upper_ascii())
   merges = respell(parse(values), tests)
-  by_hand = experiments.parse(file_of(sends, new_tags)) catch _ {
+  by_hand = parsing.parse(file_of(sends, new_tags)) catch _ {
     expect apply(tests, merges) fails InputError { .. }
     return
   }

@@ -1,3 +1,4 @@
+import ./parsing
 import ./samples { Small, five_ideas, out_of, sample_test }
 
 fn plan_for(tests: [Test], worth: Gain, group: Int, confidence: Confidence = 95) -> Int? {
@@ -38,7 +39,7 @@ test "the default group is the lower median, and a test with many variants count
 }
 
 test "each idea is planned alone" {
-  results = analyze(experiments.parse(five_ideas), 95)
+  results = analyze(parsing.parse(five_ideas), 95)
   goal = Goal { worth: 1, group: 1300 }
   expect fewest_tests(results, results.ideas[1], goal) == 23
   expect fewest_tests(results, results.ideas[4], goal) == 28

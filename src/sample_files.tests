@@ -1,5 +1,5 @@
 // Helps the other test files to write CSV files, and to see how they're read.
-import ./experiments { parse }
+import ./parsing { parse }
 
 // One test, to go under the header.
 pub const may_rows = "May,control,News,110,5\nMay,Question,Ready?,100,9\n"

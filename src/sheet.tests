@@ -1,4 +1,4 @@
-import ./experiments { parse }
+import ./parsing { parse }
 import ./sample_files { Gap, Hidden, cells_of, may_rows, quoted, refusal }
 import ./samples { header }
 

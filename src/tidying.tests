@@ -1,4 +1,4 @@
-import ./experiments { parse }
+import ./parsing { parse }
 import ./sample_files { Typing, may_rows, refusal }
 import ./samples { header }
 

@@ -1,8 +1,26 @@
+import ./counts { Counts }
 import ./sample_files { quoted, refusal }
 import ./samples { Small, header }
 
 fn group(subject: Str, clicks: Int, recipients: Int) -> Group {
   Group { subject, counts: Counts { clicks, recipients } }
+}
+
+// Cells that a careless reader might take for a comment, a header, a control or several cells.
+table Awkward | cell: Str {
+  plain       | "Plain"
+  comment     | "# 1"
+  heading     | "idea"
+  nearly      | "control tone"
+  split       | "a, b; c|d"
+  quoted      | "\"Hi\" 🌷"
+}
+
+data Entry { test: Awkward, idea: Awkward, subject: Awkward, sent: Small }
+
+fn csv_line(test: Str, idea: Str, sent: Group) -> Text {
+  cells = [test, idea, sent.subject[..]].map(cell => quoted(cell))
+  "{cells.join(",")},{sent.counts.recipients},{sent.counts.clicks}\n"
 }
 
 test "rows are gathered into tests, wherever they stand and however names are capitalized" {
@@ -39,23 +57,6 @@ test "names ignore case and odd spaces in any alphabet, but subjects keep their 
   ]
 
   expect parse(header + rows) == [Test { name: "Été", control: group("News", 1, 10), variants }]
-}
-
-// Cells that a careless reader might take for a comment, a header, a control or several cells.
-table Awkward | cell: Str {
-  plain       | "Plain"
-  comment     | "# 1"
-  heading     | "idea"
-  nearly      | "control tone"
-  split       | "a, b; c|d"
-  quoted      | "\"Hi\" 🌷"
-}
-
-data Entry { test: Awkward, idea: Awkward, subject: Awkward, sent: Small }
-
-fn csv_line(test: Str, idea: Str, sent: Group) -> Text {
-  cells = [test, idea, sent.subject[..]].map(cell => quoted(cell))
-  "{cells.join(",")},{sent.counts.recipients},{sent.counts.clicks}\n"
 }
 
 test "every row that's written is read back, in its own test" (first: Entry, more: List<Entry>) {
