@@ -6,6 +6,41 @@ import ./samples { five_ideas, header }
 // Each test finds this in in.csv.
 const one_winner = header + "May,control,News,1000,30\nMay,Question,Ready?,1000,60\n"
 
+const one_send_as_two_tests = """
+  Apr7-A,control,Slug guide,1000,30
+  Apr7-A,Question,Got slugs?,1000,46
+  Apr7-B,control,Slug guide,1000,30
+  Apr7-B,Question,Who ate it?,1000,46
+  """
+
+const drifted_tags = header + """
+  Jan 6,control,January checklist,1200,44
+  Jan 6,Questions,Is your garden ready?,1200,62
+  Jan 6,Number,7 jobs for January,1200,49
+  Feb 3,control,Pruning fruit trees,1500,57
+  Feb 3,Ask a question,Which branch goes first?,1500,79
+  Mar 17,control,Spring bulbs,1400,52
+  Mar 17,Emoji,Spring bulbs 🌷,1400,88
+  Apr 7,control,Slug guide,2000,74
+  Apr 7,Q,What's eating your lettuce?,2000,101
+  Apr 21,control,Frost warning,1300,79
+  Apr 21,Emojis,Frost warning 🥶,1300,44
+  """
+
+const small_chart: [u8] = embed "../test/small_chart.svg"
+
+// A test of one idea for each pair of the control's and the variant's clicks, out of 1,000.
+fn weekly_tests(clicks: [(Int, Int)]) -> Text {
+  var text = copy header
+  for at, (control, variant) in clicks {
+    week = at + 1
+    text.add("Week {week},control,News {week},1000,{control}\n")
+    text.add("Week {week},Question,Ready {week}?,1000,{variant}\n")
+  }
+
+  text
+}
+
 fn with_tool(scene: fn()) {
   scenarios.run(main, autostart: false, files: [("in.csv", one_winner)], scene)
 }
@@ -13,6 +48,26 @@ fn with_tool(scene: fn()) {
 fn refused(exit_code: u8, message: Str) -> CommandResult {
   CommandResult { exit_code, stderr: "subject-lines: {message}\n" }
 }
+
+// The chart of a file that has to be accepted.
+fn saved_chart(text: Str, options: Str = "") -> Text {
+  write_file("tests.csv", text)
+  expect run_command("tests.csv {options} -o chart.svg") == CommandResult {}
+  read_file("chart.svg") else panic("the chart should have been saved")
+}
+
+// The rows that are printed under the table's header.
+fn table_rows(text: Str, options: Str) -> List<Text> {
+  write_file("tests.csv", text)
+  result = run_command("tests.csv {options}")
+  expect result.exit_code == 0 and result.stderr == ""
+  rows = result.stdout.strip_prefix("idea,advantage,low,high,verdict,advice,tests,group\n")
+      ?.strip_suffix("\n")
+    else panic("the table has a header, and ends with LF")
+  rows.split('\n').map(row => "{row}")
+}
+
+// The chart, the table and their options.
 
 test "the chart is the same from a file or a pipe, printed or saved" with scenarios {
   with_tool(() => {
@@ -22,6 +77,18 @@ test "the chart is the same from a file or a pipe, printed or saved" with scenar
     expect run_command("-", input: one_winner) == printed
     expect run_command("in.csv -o chart.svg") == CommandResult {}
     expect read_file("chart.svg") == printed.stdout
+  })
+}
+
+test "a small chart with a title, a note and advice is right to the byte" with scenarios {
+  with_tool(() => {
+    rows = """
+      Apr 7,control,Slugs & snails,2000,100
+      Apr 7,Question,Got slugs?,2000,160
+      Apr 7,Question,Who ate it?,2000,50
+      """
+
+    expect small_chart.utf8() == saved_chart(header + rows, "--title 'Q&A <spring>' --worth 1")
   })
 }
 
@@ -52,6 +119,47 @@ test "a confidence that's a fraction or a certainty is refused" with scenarios {
   })
 }
 
+test "the table has a row for each idea, with the chart's numbers" with scenarios {
+  with_tool(() => {
+    expect table_rows(five_ideas, "--csv") == [
+      "Question,2.56,0.96,4.19,Helps,,,",
+      "Number,0.30,-1.28,1.87,Unclear,,,",
+      "Urgency,-0.90,-2.60,0.78,Unclear,,,",
+      "Emoji,0.04,-1.71,1.78,Unclear on average,,,",
+      "Name,1.17,-2.40,4.79,Unclear,,,",
+    ]
+  })
+}
+
+test "an advantage that ends in half a hundredth rounds away from zero" with scenarios {
+  with_tool(() => {
+    rows = """
+      A,control,News,800,20
+      A,Question,Ready?,800,21
+      B,control,More,800,24
+      B,Number,3 jobs,800,25
+      C,control,Soil,800,21
+      C,Urgency,Act now,800,20
+      D,control,May,2000,70
+      D,Emoji,May 🌷,2000,73
+      E,control,June,2000,70
+      E,Emoji,June 🍓,2000,72
+      """
+
+    expect table_rows(header + rows, "--csv") == [
+      "Question,0.13,-2.22,2.48,Unclear,,,",
+      "Number,0.13,-2.41,2.67,Unclear,,,",
+      "Urgency,-0.13,-2.48,2.22,Unclear,,,",
+      "Emoji,0.13,-1.05,1.30,Unclear,,,",
+    ]
+
+    chart = saved_chart(header + rows)
+    expect chart.count(">+0.13<") == 5 and chart.count(">−0.13<") == 2
+  })
+}
+
+// Saving.
+
 test "bad input is explained, and leaves the old chart alone" with scenarios {
   with_tool(() => {
     write_file("chart.svg", "old")
@@ -80,19 +188,173 @@ test "the chart is saved whole or not at all" with scenarios {
   })
 }
 
-const one_send_as_two_tests = """
-  Apr7-A,control,Slug guide,1000,30
-  Apr7-A,Question,Got slugs?,1000,46
-  Apr7-B,control,Slug guide,1000,30
-  Apr7-B,Question,Who ate it?,1000,46
-  """
+test "the table is saved whole or not at all, and never over its input" with scenarios {
+  with_tool(() => {
+    expect run_command("in.csv --csv -o ideas.csv") == CommandResult {}
+    expect read_file("ideas.csv") == run_command("in.csv --csv").stdout
+    expect run_command("in.csv --csv -o ./in.csv")
+      == refused(1, "the table would overwrite the file that it's made from")
+    expect read_file("in.csv") == one_winner
 
-// The chart of a file that has to be accepted.
-fn saved_chart(text: Str, options: Str = "") -> Text {
-  write_file("tests.csv", text)
-  expect run_command("tests.csv {options} -o chart.svg") == CommandResult {}
-  read_file("chart.svg") else panic("the chart should have been saved")
+    write_file("ideas.csv", "old")
+    check_all_or_nothing("in.csv --csv -o ideas.csv")
+  })
 }
+
+// Reading the file.
+
+test "a spreadsheet's export gives its table, however untidy it is" with scenarios {
+  with_tool(() => {
+    exported = """
+      \u{feff};;;;;
+      Clicks;Sent on; Recipients ;Subject;IDEA;Test
+      58;1 May;1100;Ready?;Question;May
+      31;1 June;900;June news;control;June
+      ;;;;;
+       41 ;1 May;1200;May news;Control;may
+      52;1 June;950;Hot, isn't it?;QUESTION;JUNE
+      0;1 June;300;Coffee?;Cafe\u{301}\u{a0} talk;June
+
+      """
+
+    expect table_rows(exported.replace("\n", "\r\n"), "--csv")
+      == ["Question,1.93,0.26,3.64,Helps,,,", "Café talk,-3.44,-5.33,-1.22,Hurts,,,"]
+  })
+}
+
+test "a row that was pasted twice is refused" with scenarios {
+  with_tool(() => {
+    write_file("tests.csv", (one_winner + "May,Question,Ready?,1000,60\n").replace(",", "|"))
+    expect run_command("tests.csv --csv")
+      == refused(1, `line 4: test "May" already has the subject "Ready?"`)
+  })
+}
+
+test "a file with more than a trillion recipients is refused" with scenarios {
+  with_tool(() => {
+    rows = """
+      May,control,A,400000000000,0
+      May,Q,B,400000000000,0
+      June,control,C,1,0
+      June,Q,D,200000000000,0
+      """
+
+    write_file("tests.csv", header + rows)
+    expect run_command("tests.csv --csv")
+      == refused(1, "line 5: the file has more than 1,000,000,000,000 recipients")
+  })
+}
+
+test "two stray quotes are refused, and don't make three variants into one" with scenarios {
+  with_tool(() => {
+    rows = """
+      Apr 7,control,Slug guide,1000,30
+      Apr 7,Praise,"Best guide yet,1000,46
+      Apr 7,Question,Got slugs?,1000,41
+      Apr 7,Number,Pots up to 12",1000,70
+      """
+
+    write_file("tests.csv", header + rows)
+    expect run_command("tests.csv")
+      == refused(1, "line 3: the subject cell has a line break inside it; look for a stray quote")
+  })
+}
+
+test "a line break may end a cell, or be anywhere in another column" with scenarios {
+  with_tool(() => {
+    with_breaks = """
+      test,idea,subject,recipients,clicks,remarks
+      Apr 7,control,"Slug guide
+      ",1000,30,"Sent late.
+      It rained."
+      Apr 7,Question,Got slugs?,1000,46,
+      """
+
+    plain = header + "Apr 7,control,Slug guide,1000,30\nApr 7,Question,Got slugs?,1000,46\n"
+    expect saved_chart(with_breaks) == saved_chart(plain)
+  })
+}
+
+test "a remark of several lines isn't taken for rows with another separator" with scenarios {
+  with_tool(() => {
+    with_semicolons = """
+      test;idea;subject;recipients;clicks;rate, %;remarks
+      A;control;News;1000;30;3,0;"Sent late.
+      It rained, too."
+      A;Question;Ready?;1000;60;6,0;
+      """
+
+    with_commas = """
+      test,idea,subject,recipients,clicks,remarks
+      A,control,News,1000,30,"Sent late; noon.
+      Rain; wind.
+      Short; plain.
+      Done; filed"
+      A,Question,Ready?,1000,60,
+      """
+
+    for text in [with_semicolons, with_commas] {
+      expect table_rows(text, "--csv") == ["Question,3.00,0.86,5.19,Helps,,,"]
+    }
+  })
+}
+
+// Invisible characters.
+
+test "what's left of a deleted emoji doesn't hide a copied control" with scenarios {
+  with_tool(() => {
+    rows = """
+      A,control,Big news!,1000,30
+      A,Question,Ready?,1000,46
+      B,control,Big news!\u{fe0f},1000,30
+      B,Question,Set?,1000,46
+      """
+
+    result = run_command("- --csv", input: header + rows)
+    expect result.exit_code == 1 and result.stdout == "" and result.stderr.contains("in common")
+  })
+}
+
+test "invisible characters don't split an idea, or spoil a count or a merge" with scenarios {
+  with_tool(() => {
+    rows = """
+      A,control,News,1000,30
+      A,Question?\u{fe0f},Ready,1000,46\u{fe0f}
+      B,control\u{200d},More,1000,30
+      B,Que\u{34f}stion\u{200c}?,Set,1000,46
+      """
+
+    expect table_rows(header + rows, "--csv") == ["Question?,1.60,0.12,3.11,Helps,,,"]
+    expect table_rows(drifted_tags, "--merge Q\u{fe0f}=Num\u{200d}ber --csv")
+      == table_rows(drifted_tags, "--merge Q=Number --csv")
+  })
+}
+
+test "emoji, flags and Persian keep their invisible characters" with scenarios {
+  with_tool(() => {
+    england = "🏴\u{e0067}\u{e0062}\u{e0065}\u{e006e}\u{e0067}\u{e007f}"
+    scotland = "🏴\u{e0067}\u{e0062}\u{e0073}\u{e0063}\u{e0074}\u{e007f}"
+    rows = """
+      A,control,Match day,1000,30
+      A,Flag,Match day {england},1000,41
+      A,Flag,Match day {scotland},1000,37
+      A,Keycap 1\u{fe0f}\u{20e3},One,1000,33
+      A,Loud ‼\u{fe0f},Two,1000,28
+      A,Farmer 👩\u{200d}🌾,Three,1000,35
+      A,می\u{200c}روم,Four,1000,31
+      """
+
+    expect table_rows(header + rows, "--csv") == [
+      "Flag,0.90,-1.28,2.82,Unclear,,,",
+      "Keycap 1\u{fe0f}\u{20e3},0.30,-2.03,2.64,Unclear,,,",
+      "Loud ‼\u{fe0f},-0.20,-2.46,2.05,Unclear,,,",
+      "Farmer 👩\u{200d}🌾,0.50,-1.86,2.88,Unclear,,,",
+      "می\u{200c}روم,0.10,-2.20,2.41,Unclear,,,",
+    ]
+  })
+}
+
+// Copied controls.
 
 test "a control that's copied under two tests of one idea is refused" with scenarios {
   with_tool(() => {
@@ -141,71 +403,7 @@ test "controls with different subjects are different groups" with scenarios {
   })
 }
 
-test "two stray quotes are refused, and don't make three variants into one" with scenarios {
-  with_tool(() => {
-    rows = """
-      Apr 7,control,Slug guide,1000,30
-      Apr 7,Praise,"Best guide yet,1000,46
-      Apr 7,Question,Got slugs?,1000,41
-      Apr 7,Number,Pots up to 12",1000,70
-      """
-
-    write_file("tests.csv", header + rows)
-    expect run_command("tests.csv")
-      == refused(1, "line 3: the subject cell has a line break inside it; look for a stray quote")
-  })
-}
-
-test "a line break may end a cell, or be anywhere in another column" with scenarios {
-  with_tool(() => {
-    with_breaks = """
-      test,idea,subject,recipients,clicks,remarks
-      Apr 7,control,"Slug guide
-      ",1000,30,"Sent late.
-      It rained."
-      Apr 7,Question,Got slugs?,1000,46,
-      """
-
-    plain = header + "Apr 7,control,Slug guide,1000,30\nApr 7,Question,Got slugs?,1000,46\n"
-    expect saved_chart(with_breaks) == saved_chart(plain)
-  })
-}
-
-// The rows that are printed under the table's header.
-fn table_rows(text: Str, options: Str) -> List<Text> {
-  write_file("tests.csv", text)
-  result = run_command("tests.csv {options}")
-  expect result.exit_code == 0 and result.stderr == ""
-  rows = result.stdout.strip_prefix("idea,advantage,low,high,verdict,advice,tests,group\n")
-      ?.strip_suffix("\n")
-    else panic("the table has a header, and ends with LF")
-  rows.split('\n').map(row => "{row}")
-}
-
-test "the table has a row for each idea, with the chart's numbers" with scenarios {
-  with_tool(() => {
-    expect table_rows(five_ideas, "--csv") == [
-      "Question,2.56,0.96,4.19,Helps,,,",
-      "Number,0.30,-1.28,1.87,Unclear,,,",
-      "Urgency,-0.90,-2.60,0.78,Unclear,,,",
-      "Emoji,0.04,-1.71,1.78,Unclear on average,,,",
-      "Name,1.17,-2.40,4.79,Unclear,,,",
-    ]
-  })
-}
-
-test "the table is saved whole or not at all, and never over its input" with scenarios {
-  with_tool(() => {
-    expect run_command("in.csv --csv -o ideas.csv") == CommandResult {}
-    expect read_file("ideas.csv") == run_command("in.csv --csv").stdout
-    expect run_command("in.csv --csv -o ./in.csv")
-      == refused(1, "the table would overwrite the file that it's made from")
-    expect read_file("in.csv") == one_winner
-
-    write_file("ideas.csv", "old")
-    check_all_or_nothing("in.csv --csv -o ideas.csv")
-  })
-}
+// Advice and plans.
 
 test "each idea gets advice, with plans for groups like the median control" with scenarios {
   with_tool(() => {
@@ -219,15 +417,27 @@ test "each idea gets advice, with plans for groups like the median control" with
   })
 }
 
-test "plans follow the group size and the confidence" with scenarios {
+test "the saved chart has the advice, and a dashed line in each section" with scenarios {
   with_tool(() => {
-    expect table_rows(five_ideas, "--worth 1.5 --group 4000 --confidence 90 --csv") == [
-      "Question,2.56,1.08,4.06,Helps,Adopt,,",
-      "Number,0.30,-1.16,1.75,Unclear,Test more,2,4000",
-      "Urgency,-0.90,-2.47,0.65,Unclear,Drop,,",
-      "Emoji,0.04,-1.58,1.65,Unclear on average,Look closer,,",
-      "Name,1.17,-2.13,4.51,Unclear,Test more,3,4000",
-    ]
+    chart = saved_chart(five_ideas, "--worth 2")
+    labels = paragraphs(chart, "advice").map(advice => advice.cut(':').0)
+    expect labels.join(", ") == "Adopt, Drop, Drop, Look closer, Test more"
+    expect chart.contains(" 6 more tests of 1,300 a group ")
+    expect chart.count("stroke-dasharray") == 5
+  })
+}
+
+test "a small help is dropped, and an upper end right at the gain isn't" with scenarios {
+  with_tool(() => {
+    rows = """
+      T1,control,Digest 1,200000,8000
+      T1,Emoji,Digest 1 🌷,200000,8600
+      T2,control,Digest 2,3000,120
+      T2,Number,5 traps,3000,117
+      """
+
+    expect table_rows(header + rows, "--worth 1.19 --csv")
+      == ["Emoji,0.30,0.14,0.46,Helps,Drop,,", "Number,-0.10,-1.39,1.19,Unclear,Test more,5,3000"]
   })
 }
 
@@ -258,17 +468,54 @@ test "an idea with a note keeps its advice only if every variant bears it out" w
   })
 }
 
-test "a small help is dropped, and an upper end right at the gain isn't" with scenarios {
+test "an idea with no note isn't dropped over a Winner, or adopted over a Worse" with scenarios {
+  with_tool(() => {
+    with_winner = weekly_tests(List.filled(8, (40, 40)) + [(30, 66)])
+    expect table_rows(with_winner, "--worth 2 --csv")
+      == ["Question,0.40,-0.44,1.24,Unclear,Look closer,,"]
+
+    with_worse = weekly_tests(List.filled(20, (40, 49)) + [(60, 25)])
+    expect table_rows(with_worse, "--worth 1 --csv")
+      == ["Question,0.69,0.07,1.31,Helps,Look closer,,"]
+
+    for chart in [saved_chart(with_winner, "--worth 2"), saved_chart(with_worse, "--worth 1")] {
+      expect paragraphs(chart, "advice")
+        == ["Look closer: a variant's clear result goes against the average."]
+      expect paragraphs(chart, "disagreement").is_empty()
+      expect not chart.contains("on average") and not chart.contains("disagree")
+    }
+  })
+}
+
+test "plans follow the group size and the confidence" with scenarios {
+  with_tool(() => {
+    expect table_rows(five_ideas, "--worth 1.5 --group 4000 --confidence 90 --csv") == [
+      "Question,2.56,1.08,4.06,Helps,Adopt,,",
+      "Number,0.30,-1.16,1.75,Unclear,Test more,2,4000",
+      "Urgency,-0.90,-2.47,0.65,Unclear,Drop,,",
+      "Emoji,0.04,-1.58,1.65,Unclear on average,Look closer,,",
+      "Name,1.17,-2.13,4.51,Unclear,Test more,3,4000",
+    ]
+  })
+}
+
+test "lopsided tests get a plan, and variants that disagree get none" with scenarios {
   with_tool(() => {
     rows = """
-      T1,control,Digest 1,200000,8000
-      T1,Emoji,Digest 1 🌷,200000,8600
-      T2,control,Digest 2,3000,120
-      T2,Number,5 traps,3000,117
+      Good week,control,Spring sale,100,10
+      Good week,Number,5 bargains,900,90
+      Bad week,control,Rain again,900,9
+      Bad week,Number,3 wet jobs,100,1
+      Apr 7,control,Slug guide,2000,100
+      Apr 7,Question,Got slugs?,2000,175
+      Apr 7,Question,Who ate it?,2000,45
       """
 
-    expect table_rows(header + rows, "--worth 1.19 --csv")
-      == ["Emoji,0.30,0.14,0.46,Helps,Drop,,", "Number,-0.10,-1.39,1.19,Unclear,Test more,5,3000"]
+    with_tabs = (header + rows).replace(",", "\t")
+    expect table_rows(with_tabs, "--confidence 99.5 --worth 2.5 --group 500 --csv") == [
+      "Number,0.00,-7.63,6.40,Unclear,Test more,19,500",
+      "Question,0.50,-1.66,2.48,Unclear on average,Look closer,,",
+    ]
   })
 }
 
@@ -331,29 +578,7 @@ test "a group without a gain is refused" with scenarios {
   })
 }
 
-test "the saved chart has the advice, and a dashed line in each section" with scenarios {
-  with_tool(() => {
-    chart = saved_chart(five_ideas, "--worth 2")
-    labels = paragraphs(chart, "advice").map(advice => advice.cut(':').0)
-    expect labels.join(", ") == "Adopt, Drop, Drop, Look closer, Test more"
-    expect chart.contains(" 6 more tests of 1,300 a group ")
-    expect chart.count("stroke-dasharray") == 5
-  })
-}
-
-const drifted_tags = header + """
-  Jan 6,control,January checklist,1200,44
-  Jan 6,Questions,Is your garden ready?,1200,62
-  Jan 6,Number,7 jobs for January,1200,49
-  Feb 3,control,Pruning fruit trees,1500,57
-  Feb 3,Ask a question,Which branch goes first?,1500,79
-  Mar 17,control,Spring bulbs,1400,52
-  Mar 17,Emoji,Spring bulbs 🌷,1400,88
-  Apr 7,control,Slug guide,2000,74
-  Apr 7,Q,What's eating your lettuce?,2000,101
-  Apr 21,control,Frost warning,1300,79
-  Apr 21,Emojis,Frost warning 🥶,1300,44
-  """
+// Merges.
 
 test "a merged idea has one row, and is one comparison" with scenarios {
   with_tool(() => {
@@ -398,36 +623,6 @@ test "a merge may name an idea that starts with a dash" with scenarios {
   })
 }
 
-test "a wrong merge is refused as a wrong option" with scenarios {
-  with_tool(() => {
-    write_file("tests.csv", drifted_tags)
-    expect run_command("tests.csv --merge 'Qestions=Ask a question' --csv")
-      == refused(2, `--merge names "Qestions", which isn't an idea in the file`)
-    expect run_command("tests.csv --merge Q=Questions --merge 'Questions=Ask a question' --csv")
-      == refused(2, `--merge has "Questions" as both an OLD and a NEW`)
-    expect run_command("tests.csv --merge Number=Control --csv")
-      == refused(2, `--merge can't take "Control", which marks a control group`)
-    for file in ["tests.csv", "gone.csv"] {
-      expect run_command("{file} --merge Emojis --csv")
-        == refused(2, `--merge takes OLD=NEW, not "Emojis"`)
-    }
-  })
-}
-
-test "a merge that would count a copied control twice is refused" with scenarios {
-  with_tool(() => {
-    _ = saved_chart(header + one_send_as_two_tests.replace("Question,Who", "Q,Who"))
-    unmerged = read_file("chart.svg")
-    expect run_command("tests.csv --merge Q=Question -o chart.svg") == refused(
-      1,
-      `--merge gives tests "Apr7-A" and "Apr7-B" an idea in common, and their controls have the`
-        + " same subject, recipients and clicks; if that was one send, use one test name and one"
-        + " control row, or else give the controls different subjects, such as by adding the date",
-    )
-    expect read_file("chart.svg") == unmerged
-  })
-}
-
 test "the chart has a section for each joined idea, and a footnote for each merge" with scenarios {
   with_tool(() => {
     merges = "--merge 'Questions=Ask a question' --merge 'Q=Ask a question' --merge Emojis=Emoji"
@@ -457,213 +652,32 @@ test "merges' footnotes come last, in the order given, with the file's spellings
   })
 }
 
-test "what's left of a deleted emoji doesn't hide a copied control" with scenarios {
+test "a wrong merge is refused as a wrong option" with scenarios {
   with_tool(() => {
-    rows = """
-      A,control,Big news!,1000,30
-      A,Question,Ready?,1000,46
-      B,control,Big news!\u{fe0f},1000,30
-      B,Question,Set?,1000,46
-      """
-
-    result = run_command("- --csv", input: header + rows)
-    expect result.exit_code == 1 and result.stdout == "" and result.stderr.contains("in common")
-  })
-}
-
-test "invisible characters don't split an idea, or spoil a count or a merge" with scenarios {
-  with_tool(() => {
-    rows = """
-      A,control,News,1000,30
-      A,Question?\u{fe0f},Ready,1000,46\u{fe0f}
-      B,control\u{200d},More,1000,30
-      B,Que\u{34f}stion\u{200c}?,Set,1000,46
-      """
-
-    expect table_rows(header + rows, "--csv") == ["Question?,1.60,0.12,3.11,Helps,,,"]
-    expect table_rows(drifted_tags, "--merge Q\u{fe0f}=Num\u{200d}ber --csv")
-      == table_rows(drifted_tags, "--merge Q=Number --csv")
-  })
-}
-
-test "emoji, flags and Persian keep their invisible characters" with scenarios {
-  with_tool(() => {
-    england = "🏴\u{e0067}\u{e0062}\u{e0065}\u{e006e}\u{e0067}\u{e007f}"
-    scotland = "🏴\u{e0067}\u{e0062}\u{e0073}\u{e0063}\u{e0074}\u{e007f}"
-    rows = """
-      A,control,Match day,1000,30
-      A,Flag,Match day {england},1000,41
-      A,Flag,Match day {scotland},1000,37
-      A,Keycap 1\u{fe0f}\u{20e3},One,1000,33
-      A,Loud ‼\u{fe0f},Two,1000,28
-      A,Farmer 👩\u{200d}🌾,Three,1000,35
-      A,می\u{200c}روم,Four,1000,31
-      """
-
-    expect table_rows(header + rows, "--csv") == [
-      "Flag,0.90,-1.28,2.82,Unclear,,,",
-      "Keycap 1\u{fe0f}\u{20e3},0.30,-2.03,2.64,Unclear,,,",
-      "Loud ‼\u{fe0f},-0.20,-2.46,2.05,Unclear,,,",
-      "Farmer 👩\u{200d}🌾,0.50,-1.86,2.88,Unclear,,,",
-      "می\u{200c}روم,0.10,-2.20,2.41,Unclear,,,",
-    ]
-  })
-}
-
-test "a remark of several lines isn't taken for rows with another separator" with scenarios {
-  with_tool(() => {
-    with_semicolons = """
-      test;idea;subject;recipients;clicks;rate, %;remarks
-      A;control;News;1000;30;3,0;"Sent late.
-      It rained, too."
-      A;Question;Ready?;1000;60;6,0;
-      """
-
-    with_commas = """
-      test,idea,subject,recipients,clicks,remarks
-      A,control,News,1000,30,"Sent late; noon.
-      Rain; wind.
-      Short; plain.
-      Done; filed"
-      A,Question,Ready?,1000,60,
-      """
-
-    for text in [with_semicolons, with_commas] {
-      expect table_rows(text, "--csv") == ["Question,3.00,0.86,5.19,Helps,,,"]
+    write_file("tests.csv", drifted_tags)
+    expect run_command("tests.csv --merge 'Qestions=Ask a question' --csv")
+      == refused(2, `--merge names "Qestions", which isn't an idea in the file`)
+    expect run_command("tests.csv --merge Q=Questions --merge 'Questions=Ask a question' --csv")
+      == refused(2, `--merge has "Questions" as both an OLD and a NEW`)
+    expect run_command("tests.csv --merge Number=Control --csv")
+      == refused(2, `--merge can't take "Control", which marks a control group`)
+    for file in ["tests.csv", "gone.csv"] {
+      expect run_command("{file} --merge Emojis --csv")
+        == refused(2, `--merge takes OLD=NEW, not "Emojis"`)
     }
   })
 }
 
-// A test of one idea for each pair of the control's and the variant's clicks, out of 1,000.
-fn weekly_tests(clicks: [(Int, Int)]) -> Text {
-  var text = copy header
-  for at, (control, variant) in clicks {
-    week = at + 1
-    text.add("Week {week},control,News {week},1000,{control}\n")
-    text.add("Week {week},Question,Ready {week}?,1000,{variant}\n")
-  }
-
-  text
-}
-
-test "an idea with no note isn't dropped over a Winner, or adopted over a Worse" with scenarios {
+test "a merge that would count a copied control twice is refused" with scenarios {
   with_tool(() => {
-    with_winner = weekly_tests(List.filled(8, (40, 40)) + [(30, 66)])
-    expect table_rows(with_winner, "--worth 2 --csv")
-      == ["Question,0.40,-0.44,1.24,Unclear,Look closer,,"]
-
-    with_worse = weekly_tests(List.filled(20, (40, 49)) + [(60, 25)])
-    expect table_rows(with_worse, "--worth 1 --csv")
-      == ["Question,0.69,0.07,1.31,Helps,Look closer,,"]
-
-    for chart in [saved_chart(with_winner, "--worth 2"), saved_chart(with_worse, "--worth 1")] {
-      expect paragraphs(chart, "advice")
-        == ["Look closer: a variant's clear result goes against the average."]
-      expect paragraphs(chart, "disagreement").is_empty()
-      expect not chart.contains("on average") and not chart.contains("disagree")
-    }
-  })
-}
-
-test "an advantage that ends in half a hundredth rounds away from zero" with scenarios {
-  with_tool(() => {
-    rows = """
-      A,control,News,800,20
-      A,Question,Ready?,800,21
-      B,control,More,800,24
-      B,Number,3 jobs,800,25
-      C,control,Soil,800,21
-      C,Urgency,Act now,800,20
-      D,control,May,2000,70
-      D,Emoji,May 🌷,2000,73
-      E,control,June,2000,70
-      E,Emoji,June 🍓,2000,72
-      """
-
-    expect table_rows(header + rows, "--csv") == [
-      "Question,0.13,-2.22,2.48,Unclear,,,",
-      "Number,0.13,-2.41,2.67,Unclear,,,",
-      "Urgency,-0.13,-2.48,2.22,Unclear,,,",
-      "Emoji,0.13,-1.05,1.30,Unclear,,,",
-    ]
-
-    chart = saved_chart(header + rows)
-    expect chart.count(">+0.13<") == 5 and chart.count(">−0.13<") == 2
-  })
-}
-
-test "a spreadsheet's export gives its table, however untidy it is" with scenarios {
-  with_tool(() => {
-    exported = """
-      \u{feff};;;;;
-      Clicks;Sent on; Recipients ;Subject;IDEA;Test
-      58;1 May;1100;Ready?;Question;May
-      31;1 June;900;June news;control;June
-      ;;;;;
-       41 ;1 May;1200;May news;Control;may
-      52;1 June;950;Hot, isn't it?;QUESTION;JUNE
-      0;1 June;300;Coffee?;Cafe\u{301}\u{a0} talk;June
-
-      """
-
-    expect table_rows(exported.replace("\n", "\r\n"), "--csv")
-      == ["Question,1.93,0.26,3.64,Helps,,,", "Café talk,-3.44,-5.33,-1.22,Hurts,,,"]
-  })
-}
-
-test "lopsided tests get a plan, and variants that disagree get none" with scenarios {
-  with_tool(() => {
-    rows = """
-      Good week,control,Spring sale,100,10
-      Good week,Number,5 bargains,900,90
-      Bad week,control,Rain again,900,9
-      Bad week,Number,3 wet jobs,100,1
-      Apr 7,control,Slug guide,2000,100
-      Apr 7,Question,Got slugs?,2000,175
-      Apr 7,Question,Who ate it?,2000,45
-      """
-
-    with_tabs = (header + rows).replace(",", "\t")
-    expect table_rows(with_tabs, "--confidence 99.5 --worth 2.5 --group 500 --csv") == [
-      "Number,0.00,-7.63,6.40,Unclear,Test more,19,500",
-      "Question,0.50,-1.66,2.48,Unclear on average,Look closer,,",
-    ]
-  })
-}
-
-test "a row that was pasted twice is refused" with scenarios {
-  with_tool(() => {
-    write_file("tests.csv", (one_winner + "May,Question,Ready?,1000,60\n").replace(",", "|"))
-    expect run_command("tests.csv --csv")
-      == refused(1, `line 4: test "May" already has the subject "Ready?"`)
-  })
-}
-
-test "a file with more than a trillion recipients is refused" with scenarios {
-  with_tool(() => {
-    rows = """
-      May,control,A,400000000000,0
-      May,Q,B,400000000000,0
-      June,control,C,1,0
-      June,Q,D,200000000000,0
-      """
-
-    write_file("tests.csv", header + rows)
-    expect run_command("tests.csv --csv")
-      == refused(1, "line 5: the file has more than 1,000,000,000,000 recipients")
-  })
-}
-
-const small_chart: [u8] = embed "../test/small_chart.svg"
-
-test "a small chart with a title, a note and advice is right to the byte" with scenarios {
-  with_tool(() => {
-    rows = """
-      Apr 7,control,Slugs & snails,2000,100
-      Apr 7,Question,Got slugs?,2000,160
-      Apr 7,Question,Who ate it?,2000,50
-      """
-
-    expect small_chart.utf8() == saved_chart(header + rows, "--title 'Q&A <spring>' --worth 1")
+    _ = saved_chart(header + one_send_as_two_tests.replace("Question,Who", "Q,Who"))
+    unmerged = read_file("chart.svg")
+    expect run_command("tests.csv --merge Q=Question -o chart.svg") == refused(
+      1,
+      `--merge gives tests "Apr7-A" and "Apr7-B" an idea in common, and their controls have the`
+        + " same subject, recipients and clicks; if that was one send, use one test name and one"
+        + " control row, or else give the controls different subjects, such as by adding the date",
+    )
+    expect read_file("chart.svg") == unmerged
   })
 }
