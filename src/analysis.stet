@@ -55,7 +55,7 @@ spec fn has_own_interval(row: Comparison, tail: Tail) -> Bool {
 
 // Every bar of an idea, and its diamond, are at this tail.
 spec fn has_intervals_at(idea: Idea, tail: Tail) -> Bool {
-  idea.interval == idea.pool.interval(tail)
+  idea.interval == pooling.interval_of(idea.pool.trials, tail)
     and every row in idea.comparisons { has_own_interval(row, tail) }
 }
 
@@ -195,7 +195,7 @@ fn analyze_idea(name: Str, tests: [Test], tail: Tail) -> Idea {
   comparisons = compare_variants(name, tests, tail)
   Idea {
     name,
-    interval: pool.interval(tail),
+    interval: pooling.interval_of(pool.trials, tail),
     disagreement: disagreement.find(pool.trials, tail) else find_variant_gap(comparisons),
     comparisons,
     pool,

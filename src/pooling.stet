@@ -62,11 +62,11 @@ pub fn Pool.of(tests: [Test], idea: Str) -> Pool {
 
   // Each test of the idea gives its control once, however many of its variants had that idea.
   claim is_sum_of_controls(result.control, tests_of(idea, tests))
-  claim result.trials.map(trial => trial.control)
-    == tests_of(idea, tests).map(test => test.control.counts)
 
-  // Each of the idea's variants counts once, in the total and in its own test's trial.
+  // Each of the idea's variants counts once.
   claim is_sum_of_variants(result.variants, idea, tests)
+
+  // The trials have each of those controls and variants once too.
   claim are_trials_of(result.trials, idea, tests)
 
   // The totals never show more control recipients than the team really had.
@@ -110,11 +110,20 @@ fn Trial.weight(self) -> F64 {
   1.0 / (1.0 / F64(@variants.recipients) + 1.0 / F64(@control.recipients))
 }
 
-pub fn Pool.interval(self, tail: Tail) -> Interval {
-  require not @trials.is_empty()
-  claim never panics except [numerics.beta_fraction, intervals.check_inside, round_average]
+// All that the average needs of a trial. It has no name, which `names_are_ignored` relies on.
+data WeightedTrial { variants: Counts, control: Counts, weight: F64 }
 
-  interval_of(@trials, tail)
+type Side = variants | control
+
+fn Trial.weighted(self) -> WeightedTrial {
+  WeightedTrial { variants: @variants, control: @control, weight: @weight() }
+}
+
+fn WeightedTrial.group(self, side: Side) -> Counts {
+  match side {
+    :variants => @variants
+    :control => @control
+  }
 }
 
 // A weighted average of the trials' own differences. Subtracting the totals' rates would instead
@@ -123,25 +132,23 @@ pub fn interval_of(trials: [Trial], tail: Tail) -> Interval {
   require not trials.is_empty()
   claim never panics except [numerics.beta_fraction, intervals.check_inside, round_average]
 
-  variants = trials.map(trial => (trial.variants, trial.weight()))
-  controls = trials.map(trial => (trial.control, trial.weight()))
-  difference = Difference.between(weighted_sample(variants), weighted_sample(controls), tail)
-  difference.interval(average_advantage(variants, controls))
-}
-
-fn average_advantage(variants: [(Counts, F64)], controls: [(Counts, F64)]) -> Points {
   // An idea that was tried once is printed just as its test is.
-  if variants is [(variant, _)] and controls is [(control, _)] {
-    return intervals.advantage(variant, control)
-  }
+  if trials is [only] { return intervals.compare(only.variants, only.control, tail) }
 
-  round_average(100.0 * (precise_rate(variants) - precise_rate(controls)))
+  weighted = trials.map(trial => trial.weighted())
+  variants = weighted_sample(weighted, :variants)
+  control = weighted_sample(weighted, :control)
+  Difference.between(variants, control, tail).interval(average_advantage(weighted))
 }
 
-// Unlike a running total's, this rate's error doesn't grow with the number of groups.
-fn precise_rate(groups: [(Counts, F64)]) -> F64 {
-  weighted_rates = math.exact_sum(groups.map(((group, weight)) => weight * group.rate()))
-  weighted_rates / math.exact_sum(groups.map(((_, weight)) => weight))
+// This works out the same two rates as `weighted_sample`, but by exact sums, and both ways have to
+// stay. The error of its running totals grows with the number of trials, until a tie rounds the
+// wrong way. And with exact sums there, the last bits of a rate could move a diamond's end by 0.01.
+fn average_advantage(trials: [WeightedTrial]) -> Points {
+  total_weight = math.exact_sum(trials.map(trial => trial.weight))
+  variants = math.exact_sum(trials.map(trial => trial.weight * trial.variants.rate()))
+  control = math.exact_sum(trials.map(trial => trial.weight * trial.control.rate()))
+  round_average(100.0 * (variants / total_weight - control / total_weight))
 }
 
 // In points. This is far above an average's error, and below the billionth that may count as a tie.
@@ -152,48 +159,27 @@ fn round_average(points: F64) -> Points {
   Points.from_float(outward, :half_up) else panic("rates differ by at most 1")
 }
 
-// Trials with the same counts pool alike, whatever their tests are called.
-pub proof fn names_are_ignored(first: [Trial], second: [Trial], tail: Tail) {
-  require first.size == second.size and not first.is_empty()
-  require every at, trial in first {
-    trial.variants == second[at].variants and trial.control == second[at].control
-  }
-
-  claim if interval_of(first, tail) returns one {
-    if interval_of(second, tail) returns other { one == other }
-  }
-
-  prove identical(
-    first.map(trial => (trial.variants, trial.weight())),
-    second.map(trial => (trial.variants, trial.weight())),
-  )
-  prove identical(
-    first.map(trial => (trial.control, trial.weight())),
-    second.map(trial => (trial.control, trial.weight())),
-  )
-}
-
-// The groups' weighted rate, with the size of a single group that would be as precise (Korn and
+// One side's weighted rate, with the size of a single group that would be as precise (Korn and
 // Graubard). It's the smaller of the size that the weights give, and the size that the clicks' own
 // variance gives.
-fn weighted_sample(groups: [(Counts, F64)]) -> Sample {
-  require not groups.is_empty()
-  proved require every group in groups { 0.4 <= group.1 <= 1e12 }
+fn weighted_sample(trials: [WeightedTrial], side: Side) -> Sample {
+  require not trials.is_empty()
+  proved require every trial in trials { 0.4 <= trial.weight <= 1e12 }
 
   // The result is always a valid Sample, which is what gives a diamond its width.
   claim never panics
 
-  if groups is [(only, _)] { return Sample.of(only) }
-
   var total_weight = 0.0, weighted_rates = 0.0, spread = 0.0, variance = 0.0
   var heaviest_click = 0.0
-  for at, (group, weight) in groups {
+  for at, trial in trials {
     invariant 0.0 <= weighted_rates <= total_weight
     invariant total_weight <= F64(at) * 2e12 and (at == 0 or total_weight >= 0.3)
     invariant 0.0 <= spread <= F64(at) * 2e24 and (at == 0 or spread >= 1e-13)
     invariant 0.0 <= variance <= F64(at) * 2e24
     invariant 0.0 <= heaviest_click <= 1.1e12 and (at == 0 or heaviest_click >= 1e-13)
 
+    group = trial.group(side)
+    weight = trial.weight
     share = weight * weight / F64(group.recipients)
     prove 1e-13 <= share <= 1.1e24 and 0.0 <= group.rate() <= 1.0
     prove 0.0 <= 1.0 - group.rate() <= 1.0
@@ -222,4 +208,18 @@ fn weighted_sample(groups: [(Counts, F64)]) -> Sample {
 
   // Only rounding could make the groups worth more recipients than a file can have.
   Sample { rate, size: min(min(size_by_weights, size_by_clicks), F64(max_recipients)) }
+}
+
+// Trials with the same counts pool alike, whatever their tests are called.
+pub proof fn names_are_ignored(first: [Trial], second: [Trial], tail: Tail) {
+  require first.size == second.size and not first.is_empty()
+  require every at, trial in first {
+    trial.variants == second[at].variants and trial.control == second[at].control
+  }
+
+  claim if interval_of(first, tail) returns one {
+    if interval_of(second, tail) returns other { one == other }
+  }
+
+  prove identical(first.map(trial => trial.weighted()), second.map(trial => trial.weighted()))
 }

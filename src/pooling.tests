@@ -3,7 +3,7 @@ import random
 import ./intervals { Interval }
 import ./samples { out_of, outcomes, sample_test, send }
 
-fn pooled(tests: [Test]) -> Interval { Pool.of(tests, "Q").interval(0.025) }
+fn pooled(tests: [Test]) -> Interval { interval_of(Pool.of(tests, "Q").trials, 0.025) }
 
 fn single(variant: Counts, control: Counts) -> Interval {
   intervals.compare(variant, control, 0.025)
@@ -155,4 +155,10 @@ test "a tie in the average of a great many tests is still a tie" {
   (variant, control, average): (Int, Int, Points) = each((2961, 2960, 0.03), (2960, 2961, -0.03))
   trial = Trial { test_name: "T", variants: out_of(variant, 4000), control: out_of(control, 4000) }
   expect interval_of(List.filled(300_000, trial), 0.025).estimate == average
+}
+
+// Running totals would make this 0.02.
+test "a tie in the average of a great many lopsided tests is still a tie" {
+  trial = Trial { test_name: "T", variants: out_of(2903, 4000), control: out_of(5804, 8000) }
+  expect interval_of(List.filled(300_000, trial), 0.025).estimate == 0.03
 }
