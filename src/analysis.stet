@@ -1,22 +1,14 @@
 // Works out everything that the chart says, with one allowance for chance across all of it.
 part proofs/analysis
 
+import ./comparing { Comparison, compare_variants, has_own_interval, pairings_in, pairings_of }
 import ./disagreement { Disagreement, Extreme }
-import ./experiments { Group, Test, Variant }
+import ./experiments { Test, Variant }
 import ./intervals { Interval, Tail, Verdict }
 import ./pooling { Pool }
 
 // A percentage. The lower limit catches 0.95 written for 95, which would crown nearly anything.
 pub type Confidence = Decimal(2) where 50 <= it < 100, "must be at least 50 and below 100"
-
-// One variant against its test's control.
-pub data Comparison {
-  test_name: Text,
-  variant: Group,
-  control: Group,
-  is_control_shared: Bool,
-  interval: Interval,
-}
 
 pub data Idea {
   name: Text,
@@ -32,25 +24,6 @@ pub data Analysis {
   test_count: Int,
   recipients: Int,
   ideas: List<Idea>,
-}
-
-// Each variant that tried an idea, in the file's order, with its own test's name and control.
-spec fn pairings_of(idea: Str, tests: [Test]) -> [(Text, Group, Group)] {
-  tests.flat_map(test => pairings_among(idea, test, test.variants))
-}
-
-spec fn pairings_among(idea: Str, test: Test, variants: [Variant]) -> [(Text, Group, Group)] {
-  with_idea = variants.filter(variant => variant.idea == idea)
-  with_idea.map(variant => (test.name, variant.group, test.control))
-}
-
-spec fn pairings_in(rows: [Comparison]) -> [(Text, Group, Group)] {
-  rows.map(row => (row.test_name, row.variant, row.control))
-}
-
-// A row's bar is its own variant against its own control, at this tail.
-spec fn has_own_interval(row: Comparison, tail: Tail) -> Bool {
-  row.interval == intervals.compare(row.variant.counts, row.control.counts, tail)
 }
 
 // Every bar of an idea, and its diamond, are at this tail.
@@ -212,31 +185,4 @@ fn find_variant_gap(rows: [Comparison]) -> Disagreement? {
 
 fn Comparison.extreme(self) -> Extreme {
   Extreme { test_name: @test_name, subject: @variant.subject, estimate: @interval.estimate }
-}
-
-fn compare_variants(idea: Str, tests: [Test], tail: Tail) -> List<Comparison> {
-  claim pairings_in(result) == pairings_of(idea, tests)
-  claim every row in result { has_own_interval(row, tail) }
-
-  var comparisons = List<Comparison>()
-  for done, test in tests {
-    // The rows so far are those of the earlier tests.
-    invariant pairings_in(comparisons) == pairings_of(idea, tests[..done])
-
-    for at, variant in test.variants {
-      invariant pairings_in(comparisons)
-        == pairings_of(idea, tests[..done]) + pairings_among(idea, test, test.variants[..at])
-
-      if variant.idea != idea { continue }
-      comparisons.push(Comparison {
-        test_name: test.name,
-        variant: variant.group,
-        control: test.control,
-        is_control_shared: test.variants.size > 1,
-        interval: intervals.compare(variant.group.counts, test.control.counts, tail),
-      })
-    }
-  }
-
-  comparisons
 }

@@ -1,8 +1,9 @@
 // Lays the analysis out as an SVG table, with a section for each idea and a column for the plot.
 import markup
 import unicode/wrapping
-import ./analysis { Analysis, Comparison, Idea }
+import ./analysis { Analysis, Idea }
 import ./axis { Axis }
+import ./comparing { Comparison }
 import ./counts { Counts }
 import ./intervals { Interval, Points, Verdict }
 import ./merging { Merge }
