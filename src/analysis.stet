@@ -2,7 +2,7 @@
 part proofs/analysis
 
 import ./comparing { Comparison, compare_variants, has_own_interval, pairings_in, pairings_of }
-import ./disagreement { Disagreement, Extreme }
+import ./disagreement { Disagreement }
 import ./experiments { Test, Variant }
 import ./intervals { Interval, Tail, Verdict }
 import ./pooling { Pool }
@@ -30,11 +30,6 @@ pub data Analysis {
 spec fn has_intervals_at(idea: Idea, tail: Tail) -> Bool {
   idea.interval == pooling.interval_of(idea.pool.trials, tail)
     and every row in idea.comparisons { has_own_interval(row, tail) }
-}
-
-// One variant's interval lies wholly above another's.
-spec fn are_apart(rows: [Comparison]) -> Bool {
-  rows.any(upper => rows.any(lower => upper.interval.low > lower.interval.high))
 }
 
 spec fn has_verdict(idea: Idea, verdict: Verdict) -> Bool {
@@ -80,21 +75,27 @@ pub fn analyze(tests: [Test], confidence: Confidence) -> Analysis {
     pooling.are_trials_of(idea.pool.trials, idea.name, tests)
       and identical(
         idea.disagreement,
-        disagreement.find(idea.pool.trials, adjusted_tail(confidence, result.interval_count))
-          else find_variant_gap(idea.comparisons),
+        disagreement.find(
+          idea.pool.trials,
+          idea.comparisons,
+          adjusted_tail(confidence, result.interval_count),
+        ),
       )
   }
 
   // Two tests that contradict each other always get a note, whatever the idea's other tests say.
   claim every idea in result.ideas {
-    if disagreement.are_apart(idea.pool.trials, adjusted_tail(confidence, result.interval_count)) {
+    if disagreement.tests_are_apart(
+      idea.pool.trials,
+      adjusted_tail(confidence, result.interval_count),
+    ) {
       idea.disagreement is not none
     }
   }
 
   // So do two variants, in the same test or not.
   claim every idea in result.ideas {
-    if are_apart(idea.comparisons) { idea.disagreement is not none }
+    if disagreement.variants_are_apart(idea.comparisons) { idea.disagreement is not none }
   }
 
   // A diamond never averages a Winner and a Worse without a note.
@@ -159,30 +160,21 @@ fn analyze_idea(name: Str, tests: [Test], tail: Tail) -> Idea {
   claim has_intervals_at(result, tail)
   claim identical(
     result.disagreement,
-    disagreement.find(result.pool.trials, tail) else find_variant_gap(result.comparisons),
+    disagreement.find(result.pool.trials, result.comparisons, tail),
   )
-  claim if disagreement.are_apart(result.pool.trials, tail) { result.disagreement is not none }
-  claim if are_apart(result.comparisons) { result.disagreement is not none }
+  claim if disagreement.tests_are_apart(result.pool.trials, tail) {
+    result.disagreement is not none
+  }
+
+  claim if disagreement.variants_are_apart(result.comparisons) { result.disagreement is not none }
 
   pool = Pool.of(tests, name)
   comparisons = compare_variants(name, tests, tail)
   Idea {
     name,
     interval: pooling.interval_of(pool.trials, tail),
-    disagreement: disagreement.find(pool.trials, tail) else find_variant_gap(comparisons),
+    disagreement: disagreement.find(pool.trials, comparisons, tail),
     comparisons,
     pool,
   }
-}
-
-// Pooling merges a test's variants, which can hide that they contradict each other.
-fn find_variant_gap(rows: [Comparison]) -> Disagreement? {
-  claim (result is not none) == are_apart(rows)
-
-  (worst, best) = try disagreement.furthest_apart(rows.map(row => row.interval))
-  Disagreement { evidence: :variant_gap, worst: rows[worst].extreme(), best: rows[best].extreme() }
-}
-
-fn Comparison.extreme(self) -> Extreme {
-  Extreme { test_name: @test_name, subject: @variant.subject, estimate: @interval.estimate }
 }

@@ -1,5 +1,6 @@
 // Finds out whether an idea's results differ by more than chance would explain.
 import math
+import ./comparing { Comparison }
 import ./intervals { Difference, Interval, Points, Sample, Tail }
 import ./numerics
 import ./pooling { Trial }
@@ -15,13 +16,13 @@ pub data Extreme { test_name: Text, subject: Text? = none, estimate: Points }
 
 // The trials are spread too widely as a whole, or there's a gap between two of their intervals, or
 // between two variants' intervals.
-pub type Evidence = spread(p_value: F64) | gap | variant_gap
+pub type Evidence = spread(p_value: F64) | test_gap | variant_gap
 
 // The extremes are the results that pull hardest each way, and not merely the noisiest.
 pub data Disagreement { evidence: Evidence, worst: Extreme, best: Extreme }
 
 // One trial's interval lies wholly above another's.
-pub spec fn are_apart(trials: [Trial], tail: Tail) -> Bool {
+pub spec fn tests_are_apart(trials: [Trial], tail: Tail) -> Bool {
   any upper in trials {
     any lower in trials {
       intervals.compare(upper.variants, upper.control, tail).low
@@ -30,24 +31,54 @@ pub spec fn are_apart(trials: [Trial], tail: Tail) -> Bool {
   }
 }
 
-pub fn find(trials: [Trial], tail: Tail) -> Disagreement? {
-  claim if are_apart(trials, tail) { result is not none }
+// One variant's interval lies wholly above another's.
+pub spec fn variants_are_apart(rows: [Comparison]) -> Bool {
+  rows.any(upper => rows.any(lower => upper.interval.low > lower.interval.high))
+}
 
-  find_spread(trials) else find_gap(trials, tail)
+pub fn find(trials: [Trial], rows: [Comparison], tail: Tail) -> Disagreement? {
+  claim if tests_are_apart(trials, tail) or variants_are_apart(rows) { result is not none }
+
+  // Variants are only looked at if the tests agree, and nothing else gets a note.
+  claim identical(result, find_among_tests(trials, tail) else find_variant_gap(rows))
+
+  find_among_tests(trials, tail) else find_variant_gap(rows)
+}
+
+fn find_among_tests(trials: [Trial], tail: Tail) -> Disagreement? {
+  claim if tests_are_apart(trials, tail) { result is not none }
+
+  find_spread(trials) else find_test_gap(trials, tail)
 }
 
 // Many small tests can drown two clear ones in Cochran's Q, but they can't close a gap.
-fn find_gap(trials: [Trial], tail: Tail) -> Disagreement? {
-  claim (result is not none) == are_apart(trials, tail)
+fn find_test_gap(trials: [Trial], tail: Tail) -> Disagreement? {
+  claim (result is not none) == tests_are_apart(trials, tail)
 
   bars = trials.map(trial => intervals.compare(trial.variants, trial.control, tail))
   (worst, best) = try furthest_apart(bars)
-  Disagreement { evidence: :gap, worst: Extreme.of(trials[worst]), best: Extreme.of(trials[best]) }
+  Disagreement {
+    evidence: :test_gap,
+    worst: Extreme.of_test(trials[worst]),
+    best: Extreme.of_test(trials[best]),
+  }
+}
+
+// Pooling merges a test's variants, which can hide that they contradict each other.
+fn find_variant_gap(rows: [Comparison]) -> Disagreement? {
+  claim (result is not none) == variants_are_apart(rows)
+
+  (worst, best) = try furthest_apart(rows.map(row => row.interval))
+  Disagreement {
+    evidence: :variant_gap,
+    worst: Extreme.of_variant(rows[worst]),
+    best: Extreme.of_variant(rows[best]),
+  }
 }
 
 // The positions of the first bar with the lowest upper end and the first with the highest lower
 // end, if there's a gap between them.
-pub fn furthest_apart(bars: [Interval]) -> (Int, Int)? {
+fn furthest_apart(bars: [Interval]) -> (Int, Int)? {
   worst = try bars.find_min_by(bar => bar.high)
   best = try bars.find_max_by(bar => bar.low)
   if bars[best].low <= bars[worst].high { return none }
@@ -71,14 +102,22 @@ fn find_spread(trials: [Trial]) -> Disagreement? {
   best = scores.find_max_by(each_score => each_score) else panic("there are two trials or more")
   Disagreement {
     evidence: :spread(p_value),
-    worst: Extreme.of(trials[worst]),
-    best: Extreme.of(trials[best]),
+    worst: Extreme.of_test(trials[worst]),
+    best: Extreme.of_test(trials[best]),
   }
 }
 
-fn Extreme.of(trial: Trial) -> Extreme {
+fn Extreme.of_test(trial: Trial) -> Extreme {
   estimate = intervals.advantage(trial.variants, trial.control)
   Extreme { test_name: trial.test_name, estimate }
+}
+
+fn Extreme.of_variant(row: Comparison) -> Extreme {
+  Extreme {
+    test_name: row.test_name,
+    subject: row.variant.subject,
+    estimate: row.interval.estimate,
+  }
 }
 
 // The common difference with the least sum of squared scores, which is where that sum's slope is 0.

@@ -21,7 +21,7 @@ test "opposite results disagree, and a wilder but tiny test isn't blamed" {
     trial("Down", out_of(30, 1000), out_of(55, 1000)),
   ]
 
-  found = find(trials, tail) else panic("they disagree")
+  found = find_among_tests(trials, tail) else panic("they disagree")
   expect found.best == Extreme { test_name: "Up", estimate: 4.00 }
   expect found.worst == Extreme { test_name: "Down", estimate: -2.50 }
   expect p_value_of(found) < 0.001
@@ -34,7 +34,7 @@ test "large tests get the textbook's Q" {
     trial("Up", out_of(21_000, 100_000), out_of(20_000, 100_000)),
   ]
 
-  found = find(trials, tail) else panic("they disagree")
+  found = find_among_tests(trials, tail) else panic("they disagree")
   expect p_value_of(found).is_near(8.3e-5, 0.5e-5)
 }
 
@@ -46,39 +46,40 @@ test "tests disagree exactly when p is below 0.05" {
   just_below = trial("Up", out_of(clicks, recipients), out_of(40, 1000))
   just_above = trial("Up", out_of(clicks, recipients + 1), out_of(40, 1000))
 
-  found = find(List.filled(ties, tie) + [just_below], tail) else panic("they disagree")
+  found = find_among_tests(List.filled(ties, tie) + [just_below], tail) else panic("they disagree")
   expect p_value_of(found).is_near(p_value, 1e-6)
-  expect find(List.filled(ties, tie) + [just_above], tail) is none
+  expect find_among_tests(List.filled(ties, tie) + [just_above], tail) is none
 }
 
 test "a gap between two tests' intervals is found, however many others there are" {
   others = List.filled(each(20, 200), trial("Small", out_of(1, 30), out_of(0, 30)))
   tie = trial("Tie", out_of(400, 10_000), out_of(400, 10_000))
   up = trial("Up", out_of(85, 1000), out_of(40, 1000))
-  found = find(others + [up, tie], tail) else panic("they disagree")
-  expect found.evidence is :gap
+  found = find_among_tests(others + [up, tie], tail) else panic("they disagree")
+  expect found.evidence is :test_gap
   expect found.best == Extreme { test_name: "Up", estimate: 4.50 }
   expect found.worst == Extreme { test_name: "Tie", estimate: 0.00 }
-  expect find(others + [up], tail) is none
+  expect find_among_tests(others + [up], tail) is none
 }
 
 test "the widest disagreement is found" {
   all = out_of(50, 50)
   nobody = out_of(0, 50)
-  expect find([trial("Up", all, nobody), trial("Down", nobody, all)], tail) is not none
-  expect find([trial("Up", all, nobody), trial("Up again", all, nobody)], tail) is none
-  expect find([trial("Down", nobody, all), trial("Down again", nobody, all)], tail) is none
+  expect find_among_tests([trial("Up", all, nobody), trial("Down", nobody, all)], tail) is not none
+  expect find_among_tests([trial("Up", all, nobody), trial("Up again", all, nobody)], tail) is none
+  expect find_among_tests([trial("Down", nobody, all), trial("Down again", nobody, all)], tail)
+    is none
 }
 
 test "a small test with no clicks doesn't contradict a modest win" {
   silent = trial("Silent", out_of(0, 60), out_of(0, 60))
-  expect find([silent, trial("Up", out_of(60, 1000), out_of(40, 1000))], tail) is none
+  expect find_among_tests([silent, trial("Up", out_of(60, 1000), out_of(40, 1000))], tail) is none
 }
 
 test "a test never disagrees with itself" (variants: Counts, control: Counts) {
   same = trial("Same", variants, control)
-  expect find([same], tail) is none
-  expect find([same, same, same], tail) is none
+  expect find_among_tests([same], tail) is none
+  expect find_among_tests([same, same, same], tail) is none
 }
 
 // Runs four tests of 800 against 800, 500 times over, and counts the notes.
@@ -91,7 +92,7 @@ fn notes_in_500_runs(lifts: [F64]) -> Int {
       trials.push(trial("T", send(edit rng, 800, rate + lift), send(edit rng, 800, rate)))
     }
 
-    if find(trials, tail) is not none { notes += 1 }
+    if find_among_tests(trials, tail) is not none { notes += 1 }
   }
 
   notes

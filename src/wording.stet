@@ -90,7 +90,7 @@ pub fn disagreement_note(found: Disagreement) -> Text {
   finding = match found.evidence {
     :spread(p_value) if p_value < 0.001 => "{tests_disagree} (p < 0.001)"
     :spread(p_value) => "{tests_disagree} (p = {p_value.to_fixed(3)})"
-    :gap => "{tests_disagree} (their intervals don't overlap)"
+    :test_gap => "{tests_disagree} (their intervals don't overlap)"
     :variant_gap => "These variants disagree (their intervals don't overlap)"
   }
 
