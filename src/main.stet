@@ -4,7 +4,7 @@ import io
 import system
 import ./analysis { Confidence }
 import ./chart
-import ./experiments
+import ./experiments { InputError }
 import ./idea_table
 import ./merging
 import ./parsing
@@ -35,46 +35,57 @@ Options is cli.Cli {
   merges as "--merge OLD=NEW"
 }
 
-// Reads the file, or else standard input, unless that's where the output is to be saved.
-fn read_input(path: Path?, out_path: Path?, output_name: Str) -> List<u8> {
-  if path is none and io.open_stdin() is some(redirected) {
-    refuse_overwriting(redirected.stat(), out_path, output_name)
-    return redirected.read_all()
-  }
+// Where the CSV file comes from.
+type Input =
+  | named(Path)
+  | redirected(io.File)  // Standard input, as a plain `< in.csv` gives it.
+  | stream  // Any other: a pipe, a terminal, or a file that's partly read or given with `<>`.
 
-  if out_path is not none and stat_of_input(path) is some(input) {
-    refuse_overwriting(input, out_path, output_name)
-  }
-
-  io.reader_or_stdin(path).read_all()
+fn Input.open(path: Path?) -> Input {
+  if path is some(named) { return :named(named) }
+  if io.open_stdin() is some(file) { :redirected(file) } else { :stream }
 }
 
-fn stat_of_input(path: Path?) -> io.Stat? {
-  if path is some(named) { return io.stat(named) }
+// The file that saving could destroy. Standard input needs both of its cases: only /dev/stdin leads
+// to a stream's file, and only asking the open file works on a machine with no /dev/stdin.
+fn Input.stat(self) -> io.Stat? {
+  match self {
+    :named(path) => io.stat(path)
+    :redirected(file) => file.stat()
+    :stream => {
+      behind = try io.stat("/dev/stdin")
 
-  // `open_stdin` doesn't give a file that's partly read, or open for writing too.
-  input = try io.stat("/dev/stdin")
-
-  // A terminal may be both the input and the output, and loses nothing by it.
-  if input.kind is :file { input } else { none }
-}
-
-fn refuse_overwriting(input: io.Stat, out_path: Path?, output_name: Str) {
-  if out_path is some(path) and io.stat(path) is some(out) and out.is_same_file(input) {
-    fail experiments.InputError {
-      message: "the {output_name} would overwrite the file that it's made from",
+      // A terminal may be both the input and the output, and loses nothing by it.
+      if behind.kind is :file { behind } else { none }
     }
   }
+}
+
+fn Input.is_at(self, path: Path) -> Bool {
+  @stat() is some(input) and io.stat(path) is some(other) and other.is_same_file(input)
+}
+
+fn Input.read_text(self) -> Text {
+  bytes = match self {
+    :named(path) => io.reader(path).read_all()
+    :redirected(file) => file.read_all()
+    :stream => io.stdin().read_all()
+  }
+
+  bytes.into_text()
+    else fail InputError { message: "the file isn't UTF-8; export it as \"CSV UTF-8\"" }
 }
 
 fn run(options: Options) {
   given_merges = merging.parse(options.merges.map(value => value.text()))
   out_path = options.out?.path()
-  bytes = read_input(options.file.path(), out_path, if options.csv { "table" } else { "chart" })
-  text = bytes.utf8()
-    else fail experiments.InputError { message: "the file isn't UTF-8; export it as \"CSV UTF-8\"" }
+  input = Input.open(options.file.path())
+  if out_path is some(path) and input.is_at(path) {
+    output_name = if options.csv { "table" } else { "chart" }
+    fail InputError { message: "the {output_name} would overwrite the file that it's made from" }
+  }
 
-  as_tagged = parsing.parse(text)
+  as_tagged = parsing.parse(input.read_text())
   merges = merging.respell(given_merges, as_tagged)
   tests = merging.apply(as_tagged, merges)
   results = analysis.analyze(tests, options.confidence)
@@ -95,7 +106,7 @@ fn main() -> u8 {
   options = cli.read<Options>("subject-lines") catch e { return cli.report(e) }
   run(options) catch e {
     return match e {
-      experiments.InputError(problem) => report(1, problem.message)
+      InputError(problem) => report(1, problem.message)
       merging.MergeError(problem) => report(2, problem.message)
       io.Error(problem) => report(2, problem.unquoted())
     }
