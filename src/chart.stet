@@ -1,6 +1,7 @@
 // Lays the analysis out as an SVG table, with a section for each idea and a column for the plot.
 import markup
 import unicode/wrapping
+import ./advice { Advice, advise }
 import ./analysis { Analysis, Idea }
 import ./axis { Axis }
 import ./comparing { Comparison }
@@ -92,7 +93,7 @@ pub fn draw(analysis: Analysis, title: Str, goal: Goal? = none, merges: [Merge] 
   page.add_column_headings()
   for idea in analysis.ideas {
     page.add_idea(idea, goal?.worth)
-    if goal is some(asked) { page.add_advice(wording.advice_line(analysis, idea, asked)) }
+    if goal is some(asked) { page.add_advice(advise(analysis, idea, asked), asked) }
     page.y += section_gap
   }
 
@@ -251,8 +252,8 @@ fn Page.add_idea(edit self, idea: Idea, worth: Points?) {
   }
 }
 
-fn Page.add_advice(edit self, line: Str) {
-  @add_paragraph("advice", line, :body, ink, advice_band_color)
+fn Page.add_advice(edit self, advice: Advice, goal: Goal) {
+  @add_paragraph("advice", wording.advice_line(advice, goal), :body, ink, advice_band_color)
 }
 
 fn origin_of(row: Comparison) -> Text { "{row.test_name}, against “{row.control.subject}”" }

@@ -14,6 +14,9 @@ pub type Gain = Points where 0.01 <= it <= 100, "must be from 0.01 to 100"
 // The smallest gain that's worth having, and the recipients in each group of a future test.
 pub data Goal { worth: Gain, group: Int } where 1 <= group <= max_recipients
 
+// A plan is limited to `max_tests`, and by the recipients that a file may have.
+pub type Limit = tests | recipients
+
 // The median size of the tests' controls, or the lower of the two in the middle.
 pub fn median_control(tests: [Test]) -> Int {
   require not tests.is_empty()
@@ -53,8 +56,13 @@ pub fn fewest_tests(analysis: Analysis, idea: Idea, goal: Goal) -> Int? {
 }
 
 // The most tests that a plan may have, without taking the file past its limit on recipients.
-pub fn longest_plan(analysis: Analysis, group: Int) -> Int {
+fn longest_plan(analysis: Analysis, group: Int) -> Int {
   min(max_tests, (max_recipients - analysis.recipients) / (2 * group))
+}
+
+// Which limit ends the search for a plan.
+pub fn tighter_limit(analysis: Analysis, group: Int) -> Limit {
+  if longest_plan(analysis, group) < max_tests { :recipients } else { :tests }
 }
 
 // The idea's interval if the file had this many more of its tests, each with one variant.

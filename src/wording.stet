@@ -1,12 +1,12 @@
-// The chart's words and numbers.
-import ./advice { Advice, advise }
+// Puts results and advice into words and printed numbers, for the chart and the table.
+import ./advice { Advice }
 import ./analysis { Analysis, Idea }
 import ./axis { Axis }
 import ./counts { Counts }
 import ./disagreement { Disagreement, Extreme }
 import ./intervals { Interval, Points }
 import ./merging { Merge }
-import ./planning { Goal }
+import ./planning { Goal, Limit }
 
 pub fn signed(points: Points) -> Text {
   if points > 0 { "+{points}" } else if points < 0 { "−{points.abs()}" } else { "{points}" }
@@ -52,14 +52,6 @@ pub fn idea_caveat(idea: Idea) -> Str? {
   if idea.disagreement is none { none } else { "on average" }
 }
 
-pub table advice_label(advice: Advice) -> Str {
-  :drop         => "Drop"
-  :adopt        => "Adopt"
-  :test_more(_) => "Test more"
-  :out_of_reach => "Out of reach"
-  :look_closer  => "Look closer"
-}
-
 pub fn summary(analysis: Analysis) -> Text {
   intervals = analysis.ideas.flat_map(idea => idea.comparisons.map(row => row.interval))
   ahead = intervals.count(interval => interval.estimate > 0)
@@ -103,8 +95,15 @@ fn mention(extreme: Extreme) -> Text {
   "{signed(extreme.estimate)}{variant} in “{extreme.test_name}”"
 }
 
-pub fn advice_line(analysis: Analysis, idea: Idea, goal: Goal) -> Text {
-  advice = advise(analysis, idea, goal)
+pub table advice_label(advice: Advice) -> Str {
+  :drop            => "Drop"
+  :adopt           => "Adopt"
+  :test_more(_)    => "Test more"
+  :out_of_reach(_) => "Out of reach"
+  :look_closer(_)  => "Look closer"
+}
+
+pub fn advice_line(advice: Advice, goal: Goal) -> Text {
   unsettled = "it could still be no gain, or a worthwhile one."
   groups = "{goal.group.with_commas()} a group"
   reason: Text = match advice {
@@ -112,22 +111,20 @@ pub fn advice_line(analysis: Analysis, idea: Idea, goal: Goal) -> Text {
     :adopt => "it clearly helps, and the gain may be worth having."
     :test_more(tests) =>
       "{unsettled} {tests.with_noun("more test", "more tests")} of {groups} should settle it."
-    :out_of_reach => {
-      limit = if planning.longest_plan(analysis, goal.group) < planning.max_tests {
-        "within the file's limit on recipients"
-      } else {
-        "in {planning.max_tests} tests or fewer"
-      }
-
-      "{unsettled} Testing with {groups} wouldn't settle it {limit}."
-        + " Try larger groups or a larger gain."
-    }
-    :look_closer if idea.disagreement is none =>
-      "a variant's clear result goes against the average."
-    :look_closer => "its results disagree, so the average may hide what works."
+    :out_of_reach(limit) => "{unsettled} Testing with {groups} wouldn't settle it {within(limit)}."
+      + " Try larger groups or a larger gain."
+    :look_closer(:clear_variant) => "a variant's clear result goes against the average."
+    :look_closer(:disagreement) => "its results disagree, so the average may hide what works."
   }
 
   "{advice_label(advice)}: {reason}"
+}
+
+fn within(limit: Limit) -> Text {
+  match limit {
+    :tests => "in {planning.max_tests} tests or fewer"
+    :recipients => "within the file's limit on recipients"
+  }
 }
 
 pub fn footnotes(analysis: Analysis, axis: Axis, worth: Points?, merges: [Merge]) -> List<Text> {
