@@ -65,7 +65,7 @@ fn Input.is_at(self, path: Path) -> Bool {
   @stat() is some(input) and io.stat(path) is some(other) and other.is_same_file(input)
 }
 
-fn Input.read_text(self) -> Text {
+fn Input.read_text(take self) -> Text {
   bytes = match self {
     :named(path) => io.reader(path).read_all()
     :redirected(file) => file.read_all()
