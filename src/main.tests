@@ -27,6 +27,8 @@ const drifted_tags = header + """
   Apr 21,Emojis,Frost warning 🥶,1300,44
   """
 
+const readme: [u8] = embed "../README.md"
+const newsletter: [u8] = embed "../examples/newsletter.csv"
 const small_chart: [u8] = embed "../test/small_chart.svg"
 
 // A test of one idea for each pair of the control's and the variant's clicks, out of 1,000.
@@ -89,6 +91,19 @@ test "a small chart with a title, a note and advice is right to the byte" with s
       """
 
     expect small_chart.utf8() == saved_chart(header + rows, "--title 'Q&A <spring>' --worth 1")
+  })
+}
+
+test "the example in README.md gives what it shows" with scenarios {
+  with_tool(() => {
+    page = readme.utf8_lossy()
+    write_file("newsletter.csv", newsletter)
+    printed = run_command("newsletter.csv --worth 1 --csv").stdout
+    expect page.contains("It prints:\n\n    {printed.lines().join("\n    ")}\n\n")
+
+    [summary] =
+      paragraphs(run_command("newsletter.csv").stdout, "summary") else panic("there's one summary")
+    expect page.contains("summary:\n\n> {summary.replace(". ", ".\n> ")}\n\n")
   })
 }
 
